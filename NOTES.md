@@ -1,0 +1,19 @@
+# Notes
+
+## Open questions
+- **What does a filter say about a missing value?** SPEC.md only asks that the two stages agree with
+  the original. We follow SQL: a comparison with a missing value is unknown, and so is its `not`. So
+  neither `price < 5` nor `not (price < 5)` selects a record that has no price.
+- **How strong is "the strongest supported filter it can"?** Often there is no strongest one: a
+  source that only has `!=` could be sent ever longer lists for `price < 5`. We promise that the
+  source gets at least every part that it supports, and go further where a short rewrite exists.
+
+## Rules that must always hold
+1. I get exactly the records that my filter selects, whatever the source can do, and even when
+   values are missing.
+2. My page is never short or wrong because the source cut it off early: the source gets no row limit
+   while filtering or sorting remains to be done here.
+3. My records come back in the order that I asked for.
+4. Nobody can filter or sort by a field that's forbidden to them, or learn about it by trying.
+5. The source is never asked for something that it can't do, and is given all that it can.
+6. A request with a wrong type, or one that's too complex, is refused, and no other request is.
