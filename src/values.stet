@@ -1,0 +1,41 @@
+// The values that a record can hold, and how they compare.
+
+pub type Kind = bool | int | float | text | time
+
+// NaN has no place in an order, and sources disagree about it and the infinities.
+pub type Finite = F64 where it.is_finite()
+
+pub type Value = bool(Bool) | int(Int) | float(Finite) | text(Text) | time(Moment)
+
+// A value is missing if the record has no entry for its field.
+pub type Record = Map<Text, Value>
+
+pub fn Value.kind(self) -> Kind {
+  match self {
+    :bool(_) => :bool
+    :int(_) => :int
+    :float(_) => :float
+    :text(_) => :text
+    :time(_) => :time
+  }
+}
+
+// Values of different kinds are never less than each other. Texts compare by their bytes.
+pub fn Value.is_less(self, other: Value) -> Bool {
+  match self {
+    :bool(a) => other is :bool(b) and not a and b
+    :int(a) => other is :int(b) and a < b
+    :float(a) => other is :float(b) and a < b
+    :text(a) => other is :text(b) and a < b
+    :time(a) => other is :time(b) and a < b
+  }
+}
+
+pub proof fn each_kind_is_ordered(a: Value, b: Value, c: Value) {
+  claim if a.kind() == b.kind() { a.is_less(b) or a == b or b.is_less(a) }
+  claim if a.is_less(b) { a.kind() == b.kind() and a != b and not b.is_less(a) }
+  claim if a.is_less(b) and b.is_less(c) { a.is_less(c) }
+  claim if a == b {
+    a.is_less(c) == b.is_less(c) and c.is_less(a) == c.is_less(b)
+  }
+}
