@@ -6,6 +6,8 @@ pub module
 must only panic explicitly
 
 import ./src/conditions
+import ./src/filters
+import ./src/predicates
 import ./src/values
 
 pub type Kind = values.Kind
@@ -14,3 +16,5 @@ pub type Value = values.Value
 pub type Record = values.Record
 pub type Test = conditions.Test
 pub type Condition = conditions.Condition
+pub type Filter = filters.Filter
+pub type Predicate = predicates.Predicate

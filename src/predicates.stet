@@ -1,0 +1,58 @@
+// Filters without a `not`, which is the form that a source is given.
+//
+// With no `not` above it, an unknown condition can be treated as false. So a predicate selects the
+// same records in SQL as in a store whose logic has just two values.
+
+import ./conditions { Condition, answer }
+import ./values { Record }
+
+pub type Predicate =
+  | everything
+  | nothing
+  | condition(Condition)
+  | all_of(List<Predicate>)
+  | any_of(List<Predicate>)
+
+pub spec fn holds(predicate: Predicate, record: Record) -> Bool {
+  match predicate {
+    :everything => true
+    :nothing => false
+    :condition(condition) => answer(condition.test, record.get(condition.field)) == true
+    :all_of(parts) => every part in parts { holds(part, record) }
+    :any_of(parts) => any part in parts { holds(part, record) }
+  }
+}
+
+pub fn Predicate.matches(self, record: Record) -> Bool {
+  claim result == holds(self, record)
+
+  match self {
+    :everything => true
+    :nothing => false
+    :condition(condition) => condition.matches(record)
+    :all_of(parts) => parts.all(part => part.matches(record))
+    :any_of(parts) => parts.any(part => part.matches(record))
+  }
+}
+
+// Joins predicates with "and", leaving out constants and needless groups.
+pub fn conjunction(parts: [Predicate]) -> Predicate {
+  claim every record: Record {
+    holds(result, record) == every part in parts { holds(part, record) }
+  }
+
+  if parts.any(part => part is :nothing) { return :nothing }
+  kept = parts.filter(part => part is not :everything)
+  if kept.is_empty() { :everything } else if kept.size == 1 { kept[0] } else { :all_of(kept) }
+}
+
+// Joins predicates with "or", leaving out constants and needless groups.
+pub fn disjunction(parts: [Predicate]) -> Predicate {
+  claim every record: Record {
+    holds(result, record) == any part in parts { holds(part, record) }
+  }
+
+  if parts.any(part => part is :everything) { return :everything }
+  kept = parts.filter(part => part is not :nothing)
+  if kept.is_empty() { :nothing } else if kept.size == 1 { kept[0] } else { :any_of(kept) }
+}

@@ -1,0 +1,64 @@
+// A plain version of what a request means. It calls none of the package's code.
+
+import pushdown { Filter, Record, Test, Value }
+
+// With the verdicts numbered like this, "and" is the minimum and "or" is the maximum.
+const no = -1
+const unknown = 0
+const yes = 1
+
+pub fn is_selected(filter: Filter, record: Record) -> Bool { judge(filter, record) == yes }
+
+fn judge(filter: Filter, record: Record) -> Int {
+  match filter {
+    :field(name, test) => judge_test(test, record.get(name))
+    :all_of(parts) => parts.map(part => judge(part, record)).min() else yes
+    :any_of(parts) => parts.map(part => judge(part, record)).max() else no
+    :negation(inner) => -judge(inner, record)
+  }
+}
+
+fn judge_test(test: Test, found: Value?) -> Int {
+  if test is :is_missing { return known(found is none) }
+  if test is :is_present { return known(found is not none) }
+  value = found else return unknown
+
+  match test {
+    :equal(other) => has_sign(value, other, 0)
+    :not_equal(other) => -has_sign(value, other, 0)
+    :less(other) => has_sign(value, other, -1)
+    :at_least(other) => -has_sign(value, other, -1)
+    :greater(other) => has_sign(value, other, 1)
+    :at_most(other) => -has_sign(value, other, 1)
+    :one_of(list) => list.map(other => has_sign(value, other, 0)).max() else no
+    :not_one_of(list) => list.map(other => -has_sign(value, other, 0)).min() else yes
+    :starts_with(part) => if value is :text(text) { known(text.starts_with(part)) } else { unknown }
+    :contains(part) => if value is :text(text) { known(text.contains(part)) } else { unknown }
+    :not_starts_with(part) => -judge_test(:starts_with(part), value)
+    :not_contains(part) => -judge_test(:contains(part), value)
+    :is_missing | :is_present => panic("these were judged above")
+  }
+}
+
+fn known(is_true: Bool) -> Int {
+  if is_true { yes } else { no }
+}
+
+fn has_sign(a: Value, b: Value, wanted: Int) -> Int {
+  if compare(a, b) is some(sign) { known(sign == wanted) } else { unknown }
+}
+
+fn compare(a: Value, b: Value) -> Int? {
+  match (a, b) {
+    (:bool(x), :bool(y)) => sign_of(x < y, x > y)
+    (:int(x), :int(y)) => sign_of(x < y, x > y)
+    (:float(x), :float(y)) => sign_of(x < y, x > y)
+    (:text(x), :text(y)) => sign_of(x < y, x > y)
+    (:time(x), :time(y)) => sign_of(x < y, x > y)
+    else => none
+  }
+}
+
+fn sign_of(is_less: Bool, is_greater: Bool) -> Int {
+  if is_less { -1 } else if is_greater { 1 } else { 0 }
+}

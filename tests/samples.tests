@@ -1,0 +1,61 @@
+// Random filters and records. They use so few fields and values that they often overlap.
+
+import pushdown { Filter, Record, Test, Value }
+import random { Rng }
+
+pub const field_names: List<Text> = ["count", "name", "weight", "is_new", "added"]
+
+pub fn values_for(field: Str) -> List<Value> {
+  match field {
+    "count" => [Int.min_value(), 0, 1, 2, 3, Int.max_value()].map(n => Value.int(n))
+    "name" => ["", "a", "ab", "b", "ba", "a\u{7f}", "¿", "é"].map(text => Value.text(text))
+    "weight" => [Value.float(-0.0), Value.float(0.0), Value.float(1.5)]
+    "is_new" => [Value.bool(false), Value.bool(true)]
+    else => [0s, 1s, 2s].map(since => Value.time(Moment.epoch() + since))
+  }
+}
+
+pub fn pick<T: Copy + Owned>(edit rng: Rng, choices: [T]) -> T {
+  rng.choice(choices) else panic("there's something to choose")
+}
+
+// Returns one test of each kind that suits `value`.
+pub fn tests_with(value: Value, list: List<Value>) -> List<Test> {
+  var tests: List<Test> = [:equal(value), :not_equal(value), :one_of(list), :not_one_of(list)]
+  tests.extend([:less(value), :at_most(value), :greater(value), :at_least(value)])
+  tests.extend([:is_missing, :is_present])
+  if value is :text(text) {
+    tests.extend([:starts_with(text), :not_starts_with(text), :contains(text), :not_contains(text)])
+  }
+
+  tests
+}
+
+pub fn random_filter(edit rng: Rng, depth: Int = 3) -> Filter {
+  if depth == 0 or rng.below(4) == 0 {
+    field = pick(edit rng, field_names[..1 + rng.below(field_names.size)])
+    values = values_for(field)
+    list = List.filled_by(rng.below(4), _ => pick(edit rng, values))
+    tests = tests_with(pick(edit rng, values), list)
+    return :field(field, pick(edit rng, tests))
+  }
+
+  if rng.below(4) == 0 { return :negation(random_filter(edit rng, depth - 1)) }
+  parts = List.filled_by(pick(edit rng, [0, 1, 2, 2, 2, 2, 3, 3]), _ => {
+    random_filter(edit rng, depth - 1)
+  })
+
+  if rng.below(2) == 0 { :all_of(parts) } else { :any_of(parts) }
+}
+
+// Each record has its position as its "id", and lacks about a quarter of its other values.
+pub fn random_records(edit rng: Rng, count: Size) -> List<Record> {
+  List.filled_by(count, id => {
+    var record = Record.of_pairs([("id", :int(id))])
+    for field in field_names {
+      if rng.below(4) > 0 { record[field] = pick(edit rng, values_for(field)) }
+    }
+
+    record
+  })
+}
