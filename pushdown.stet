@@ -8,6 +8,8 @@ must only panic explicitly
 import ./src/conditions
 import ./src/filters
 import ./src/predicates
+import ./src/sorting
+import ./src/stages
 import ./src/values
 
 pub type Kind = values.Kind
@@ -18,3 +20,6 @@ pub type Test = conditions.Test
 pub type Condition = conditions.Condition
 pub type Filter = filters.Filter
 pub type Predicate = predicates.Predicate
+pub type Order = sorting.Order
+pub type SortKey = sorting.SortKey
+pub type Stage = stages.Stage

@@ -1,6 +1,6 @@
 // A plain version of what a request means. It calls none of the package's code.
 
-import pushdown { Filter, Record, Test, Value }
+import pushdown { Filter, Record, SortKey, Test, Value }
 
 // With the verdicts numbered like this, "and" is the minimum and "or" is the maximum.
 const no = -1
@@ -8,6 +8,17 @@ const unknown = 0
 const yes = 1
 
 pub fn is_selected(filter: Filter, record: Record) -> Bool { judge(filter, record) == yes }
+
+// Sorts by one key at a time, from the last to the first, so that ties keep their order.
+pub fn sorted(records: List<Record>, keys: [SortKey]) -> List<Record> {
+  key = keys.first() else return records
+  rest = sorted(records, keys[1..])
+  missing = rest.filter(record => not record.has(key.field))
+  var present = rest.filter(record => record.has(key.field))
+  sign = if key.order.name.starts_with("ascending") { -1 } else { 1 }
+  present.sort_with((a, b) => compare(a[key.field], b[key.field]) == sign)
+  if key.order.name.ends_with("first") { missing + present } else { present + missing }
+}
 
 fn judge(filter: Filter, record: Record) -> Int {
   match filter {

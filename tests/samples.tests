@@ -1,6 +1,6 @@
 // Random filters and records. They use so few fields and values that they often overlap.
 
-import pushdown { Filter, Record, Test, Value }
+import pushdown { Filter, Order, Record, SortKey, Test, Value }
 import random { Rng }
 
 pub const field_names: List<Text> = ["count", "name", "weight", "is_new", "added"]
@@ -46,6 +46,12 @@ pub fn random_filter(edit rng: Rng, depth: Int = 3) -> Filter {
   })
 
   if rng.below(2) == 0 { :all_of(parts) } else { :any_of(parts) }
+}
+
+pub fn random_sort(edit rng: Rng) -> List<SortKey> {
+  List.filled_by(rng.below(4), _ => {
+    SortKey { field: pick(edit rng, field_names + ["id"]), order: pick(edit rng, Order.all) }
+  })
 }
 
 // Each record has its position as its "id", and lacks about a quarter of its other values.

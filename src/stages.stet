@@ -1,0 +1,34 @@
+// The work that one side does: it filters, then sorts, and then keeps the first rows.
+
+import ./predicates { Predicate, holds }
+import ./sorting { SortKey, is_in_order, sort_records }
+import ./values { Record }
+
+pub data Stage { filter: Predicate = :everything, sort: List<SortKey> = [], limit: Int? = none }
+  where (limit else 0) >= 0
+
+pub spec fn first_rows(records: [Record], limit: Int?) -> [Record] {
+  if limit is some(count) and 0 <= count < records.size { records[..count] } else { records }
+}
+
+// Whether `ordered` is what a stage may make of `records`, before its limit. Ties may go either
+// way.
+pub spec fn is_arranged(ordered: [Record], records: [Record], stage: Stage) -> Bool {
+  is_permutation(ordered, records.filter(record => holds(stage.filter, record)))
+    and is_in_order(ordered, stage.sort)
+}
+
+// Does this stage's work in memory. Records that tie stay in the order that they had.
+pub fn Stage.run(self, take records: List<Record>) -> List<Record> {
+  claim any ordered: [Record] {
+    is_arranged(ordered, old records, self) and identical(result, first_rows(ordered, @limit))
+  }
+
+  records.retain(record => @filter.matches(record))
+  if not @sort.is_empty() { sort_records(edit records, @sort) }
+  spec ordered = records
+  prove is_arranged(ordered, old records, self)
+  if @limit is some(limit) { records.truncate(limit) }
+  prove identical(records, first_rows(ordered, @limit))
+  records
+}
