@@ -8,6 +8,9 @@ must only panic explicitly
 import ./src/conditions
 import ./src/filters
 import ./src/predicates
+import ./src/refusals
+import ./src/requests
+import ./src/schemas
 import ./src/sorting
 import ./src/stages
 import ./src/values
@@ -23,3 +26,8 @@ pub type Predicate = predicates.Predicate
 pub type Order = sorting.Order
 pub type SortKey = sorting.SortKey
 pub type Stage = stages.Stage
+pub type Field = schemas.Field
+pub type Schema = schemas.Schema
+pub type Access = schemas.Access
+pub type Request = requests.Request
+pub type Refusal = refusals.Refusal

@@ -1,0 +1,23 @@
+// Why a request was refused. A refusal is safe to show to the client that sent the request.
+
+import ./values { Kind }
+
+// A forbidden field gets the same refusal as one that doesn't exist, so a client can't probe for
+// it.
+pub type Refusal =
+  | cannot_filter(field: Text)
+  | cannot_sort(field: Text)
+  | wrong_type(field: Text, expected: Kind)
+  | negative_limit
+
+pub Refusal is Shown {
+  fn text(self) -> Text {
+    match self {
+      :cannot_filter(field) => "can't filter by \"{field}\""
+      :cannot_sort(field) => "can't sort by \"{field}\""
+      :wrong_type(field, expected) =>
+        "the test doesn't suit \"{field}\", whose type is {expected.name}"
+      :negative_limit => "the row limit can't be negative"
+    }
+  }
+}

@@ -1,0 +1,61 @@
+// A client's request, and the checks that it has to pass.
+
+import ./filters { Filter }
+import ./refusals { Refusal }
+import ./schemas { Access, Schema, suits }
+import ./sorting { SortKey }
+
+pub data Request { filter: Filter = :all_of([]), sort: List<SortKey> = [], limit: Int? = none }
+
+pub spec fn is_acceptable(request: Request, schema: Schema, access: Access) -> Bool {
+  is_permitted(request.filter, access)
+    and is_well_typed(request.filter, schema)
+    and (every key in request.sort { access.sortable.has(key.field) and schema.has(key.field) })
+    and (request.limit else 0) >= 0
+}
+
+pub spec fn is_permitted(filter: Filter, access: Access) -> Bool {
+  match filter {
+    :field(name, _) => access.filterable.has(name)
+    :all_of(parts) | :any_of(parts) => every part in parts { is_permitted(part, access) }
+    :negation(inner) => is_permitted(inner, access)
+  }
+}
+
+spec fn is_well_typed(filter: Filter, schema: Schema) -> Bool {
+  match filter {
+    :field(name, test) => schema.get(name) is some(field) and suits(test, field.kind)
+    :all_of(parts) | :any_of(parts) => every part in parts { is_well_typed(part, schema) }
+    :negation(inner) => is_well_typed(inner, schema)
+  }
+}
+
+pub fn check_request(request: Request, schema: Schema, access: Access) fails Refusal {
+  claim succeeds == is_acceptable(request, schema, access)
+  claim if fails :wrong_type(field, _) { access.filterable.has(field) }
+
+  check_filter(request.filter, schema, access)
+  for key in request.sort {
+    if not access.sortable.has(key.field) or not schema.has(key.field) {
+      fail :cannot_sort(key.field)
+    }
+  }
+
+  if request.limit is some(limit) and limit < 0 { fail :negative_limit }
+}
+
+fn check_filter(filter: Filter, schema: Schema, access: Access) fails Refusal {
+  claim succeeds == (is_permitted(filter, access) and is_well_typed(filter, schema))
+  claim if fails :wrong_type(field, _) { access.filterable.has(field) }
+
+  match filter {
+    :field(name, test) => {
+      // Access comes first, or the refusal would give away a forbidden field's type.
+      if not access.filterable.has(name) { fail :cannot_filter(name) }
+      field = schema.get(name) else fail :cannot_filter(name)
+      if not suits(test, field.kind) { fail :wrong_type(name, field.kind) }
+    }
+    :all_of(parts) | :any_of(parts) => for part in parts { check_filter(part, schema, access) }
+    :negation(inner) => check_filter(inner, schema, access)
+  }
+}

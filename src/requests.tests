@@ -1,0 +1,52 @@
+import ./conditions { Test }
+import ./schemas { Field }
+
+const schema = Schema.of_pairs([
+  ("name", Field { kind: :text }),
+  ("age", Field { kind: :int }),
+  ("salary", Field { kind: :int }),
+])
+
+// "ghost" is allowed, but isn't in the schema.
+const access = Access {
+  filterable: Set.of(["name", "age", "ghost"]),
+  sortable: Set.of(["name", "ghost"]),
+}
+
+fn check_only(filter: Filter) { check_request(Request { filter }, schema, access) }
+
+test "a request that keeps the rules is accepted" {
+  filter = Filter.any_of([:field("age", :less(:int(30))), :field("name", :starts_with("A"))])
+  check_request(Request { filter, sort: [SortKey { field: "name" }], limit: 0 }, schema, access)
+  check_request(Request {}, Schema(), Access { filterable: Set(), sortable: Set() })
+}
+
+test "a forbidden field looks just like one that doesn't exist" (test: Test) {
+  name = each("salary", "bonus", "ghost", "Name", "")
+  expect check_only(:field(name, test)) fails :cannot_filter(refused) and refused == name
+}
+
+test "a forbidden field is found even where it couldn't affect the answer" {
+  hidden = Filter.negation(:field("salary", :is_missing))
+  expect check_only(:all_of([:any_of([]), :any_of([hidden])])) fails :cannot_filter("salary")
+}
+
+test "sorting needs a permission of its own" {
+  name = each("age", "salary", "bonus", "ghost")
+  request = Request { sort: [SortKey { field: "name" }, SortKey { field: name }] }
+  expect check_request(request, schema, access) fails :cannot_sort(refused) and refused == name
+}
+
+test "a test has to suit its field's type" {
+  test = each(
+    Test.equal(:text("30")),
+    Test.at_most(:float(30.0)),
+    Test.not_one_of([:int(1), :bool(true)]),
+    Test.contains("3"),
+  )
+
+  expect check_only(:field("age", test)) fails :wrong_type("age", :int)
+}
+
+expect check_request(Request { limit: -1 }, schema, access) fails :negative_limit
+expect "{Refusal.wrong_type("age", :int)}" == `the test doesn't suit "age", whose type is int`

@@ -1,0 +1,22 @@
+// The fields that records have, and which of them a client may use.
+
+import ./conditions { Test }
+import ./values { Kind }
+
+pub data Field { kind: Kind }
+
+pub type Schema = Map<Text, Field>
+
+// What one client may do. A field that isn't listed is forbidden.
+pub data Access { filterable: Set<Text>, sortable: Set<Text> }
+
+// Whether a test makes sense for a field of this kind.
+pub fn suits(test: Test, kind: Kind) -> Bool {
+  match test {
+    :equal(value) | :not_equal(value) => value.kind() == kind
+    :less(value) | :at_most(value) | :greater(value) | :at_least(value) => value.kind() == kind
+    :one_of(list) | :not_one_of(list) => list.all(value => value.kind() == kind)
+    :starts_with(_) | :not_starts_with(_) | :contains(_) | :not_contains(_) => kind == :text
+    :is_missing | :is_present => true
+  }
+}
