@@ -5,6 +5,7 @@ pub module
 
 must only panic explicitly
 
+import ./src/complexity
 import ./src/conditions
 import ./src/filters
 import ./src/predicates
@@ -30,4 +31,7 @@ pub type Field = schemas.Field
 pub type Schema = schemas.Schema
 pub type Access = schemas.Access
 pub type Request = requests.Request
+pub type Depth = complexity.Depth
+pub type Limits = complexity.Limits
 pub type Refusal = refusals.Refusal
+pub type LimitName = refusals.LimitName

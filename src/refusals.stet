@@ -9,6 +9,10 @@ pub type Refusal =
   | cannot_sort(field: Text)
   | wrong_type(field: Text, expected: Kind)
   | negative_limit
+  | too_complex(limit: LimitName, allowed: Size)
+
+// These are the fields of Limits.
+pub type LimitName = max_depth | max_nodes | max_values | max_text_bytes | max_sort_keys
 
 pub Refusal is Shown {
   fn text(self) -> Text {
@@ -18,6 +22,7 @@ pub Refusal is Shown {
       :wrong_type(field, expected) =>
         "the test doesn't suit \"{field}\", whose type is {expected.name}"
       :negative_limit => "the row limit can't be negative"
+      :too_complex(limit, allowed) => "the request is too complex, since {limit.name} is {allowed}"
     }
   }
 }

@@ -1,5 +1,6 @@
 // A client's request, and the checks that it has to pass.
 
+import ./complexity { Limits, check_complexity, is_within }
 import ./filters { Filter }
 import ./refusals { Refusal }
 import ./schemas { Access, Schema, suits }
@@ -7,8 +8,15 @@ import ./sorting { SortKey }
 
 pub data Request { filter: Filter = :all_of([]), sort: List<SortKey> = [], limit: Int? = none }
 
-pub spec fn is_acceptable(request: Request, schema: Schema, access: Access) -> Bool {
-  is_permitted(request.filter, access)
+pub spec fn is_acceptable(
+  request: Request,
+  schema: Schema,
+  access: Access,
+  limits: Limits,
+) -> Bool {
+  is_within(request.filter, limits)
+    and request.sort.size <= limits.max_sort_keys
+    and is_permitted(request.filter, access)
     and is_well_typed(request.filter, schema)
     and (every key in request.sort { access.sortable.has(key.field) and schema.has(key.field) })
     and (request.limit else 0) >= 0
@@ -30,9 +38,16 @@ spec fn is_well_typed(filter: Filter, schema: Schema) -> Bool {
   }
 }
 
-pub fn check_request(request: Request, schema: Schema, access: Access) fails Refusal {
-  claim succeeds == is_acceptable(request, schema, access)
+pub fn check_request(request: Request, schema: Schema, access: Access, limits: Limits)
+    fails Refusal {
+  claim succeeds == is_acceptable(request, schema, access, limits)
   claim if fails :wrong_type(field, _) { access.filterable.has(field) }
+
+  // This comes first, since the other checks recurse as deep as the filter goes.
+  check_complexity(request.filter, limits)
+  if request.sort.size > limits.max_sort_keys {
+    fail :too_complex(:max_sort_keys, limits.max_sort_keys)
+  }
 
   check_filter(request.filter, schema, access)
   for key in request.sort {

@@ -13,17 +13,20 @@ const access = Access {
   sortable: Set.of(["name", "ghost"]),
 }
 
-fn check_only(filter: Filter) { check_request(Request { filter }, schema, access) }
+fn try_request(request: Request) { check_request(request, schema, access, Limits {}) }
+fn check_only(filter: Filter) { try_request(Request { filter }) }
 
 test "a request that keeps the rules is accepted" {
   filter = Filter.any_of([:field("age", :less(:int(30))), :field("name", :starts_with("A"))])
-  check_request(Request { filter, sort: [SortKey { field: "name" }], limit: 0 }, schema, access)
-  check_request(Request {}, Schema(), Access { filterable: Set(), sortable: Set() })
+  try_request(Request { filter, sort: [SortKey { field: "name" }], limit: 0 })
+  check_request(Request {}, Schema(), Access { filterable: Set(), sortable: Set() }, Limits {})
 }
 
 test "a forbidden field looks just like one that doesn't exist" (test: Test) {
   name = each("salary", "bonus", "ghost", "Name", "")
-  expect check_only(:field(name, test)) fails :cannot_filter(refused) and refused == name
+  request = Request { filter: :field(name, test) }
+  roomy = Limits { max_values: 1 << 40, max_text_bytes: 1 << 40 }
+  expect check_request(request, schema, access, roomy) fails :cannot_filter(field) and field == name
 }
 
 test "a forbidden field is found even where it couldn't affect the answer" {
@@ -34,7 +37,7 @@ test "a forbidden field is found even where it couldn't affect the answer" {
 test "sorting needs a permission of its own" {
   name = each("age", "salary", "bonus", "ghost")
   request = Request { sort: [SortKey { field: "name" }, SortKey { field: name }] }
-  expect check_request(request, schema, access) fails :cannot_sort(refused) and refused == name
+  expect try_request(request) fails :cannot_sort(refused) and refused == name
 }
 
 test "a test has to suit its field's type" {
@@ -48,5 +51,11 @@ test "a test has to suit its field's type" {
   expect check_only(:field("age", test)) fails :wrong_type("age", :int)
 }
 
-expect check_request(Request { limit: -1 }, schema, access) fails :negative_limit
+test "there's a limit on sort keys" {
+  try_request(Request { sort: List.filled(8, SortKey { field: "name" }) })
+  request = Request { sort: List.filled(9, SortKey { field: "name" }) }
+  expect try_request(request) fails :too_complex(:max_sort_keys, 8)
+}
+
+expect try_request(Request { limit: -1 }) fails :negative_limit
 expect "{Refusal.wrong_type("age", :int)}" == `the test doesn't suit "age", whose type is int`
