@@ -13,6 +13,8 @@ import ./src/refusals
 import ./src/requests
 import ./src/schemas
 import ./src/sorting
+import ./src/sources
+import ./src/splitting
 import ./src/stages
 import ./src/values
 
@@ -21,6 +23,7 @@ pub type Finite = values.Finite
 pub type Value = values.Value
 pub type Record = values.Record
 pub type Test = conditions.Test
+pub type Operator = conditions.Operator
 pub type Condition = conditions.Condition
 pub type Filter = filters.Filter
 pub type Predicate = predicates.Predicate
@@ -35,3 +38,5 @@ pub type Depth = complexity.Depth
 pub type Limits = complexity.Limits
 pub type Refusal = refusals.Refusal
 pub type LimitName = refusals.LimitName
+pub type Column = sources.Column
+pub type Source = sources.Source

@@ -102,10 +102,6 @@ proof fn counts_only_grow(parts: [Filter], at: Int) {
   claim parts[..at].sum(p => node_count(p)) + node_count(parts[at]) <= parts.sum(p => node_count(p))
   claim parts[..at].sum(p => value_count(p)) + value_count(parts[at])
     <= parts.sum(p => value_count(p))
-
-  prove every part in parts { node_count(part) >= 0 and value_count(part) >= 0 }
-  prove parts[at + 1..].sum(p => node_count(p)) >= 0
-  prove parts[at + 1..].sum(p => value_count(p)) >= 0
 }
 
 fn operand_count(test: Test) -> Size {

@@ -20,6 +20,23 @@ pub type Test =
   | is_missing
   | is_present
 
+// A test without its operands.
+pub type Operator =
+  | equal
+  | not_equal
+  | less
+  | at_most
+  | greater
+  | at_least
+  | one_of
+  | not_one_of
+  | starts_with
+  | not_starts_with
+  | contains
+  | not_contains
+  | is_missing
+  | is_present
+
 pub data Condition { field: Text, test: Test }
 
 // What a test means. The answer is none where it's unknown, as it is for a value that's missing or
@@ -101,6 +118,25 @@ pub fn Test.opposite(self) -> Test {
     :not_contains(part) => :contains(part)
     :is_missing => :is_present
     :is_present => :is_missing
+  }
+}
+
+pub fn Test.operator(self) -> Operator {
+  match self {
+    :equal(_) => :equal
+    :not_equal(_) => :not_equal
+    :less(_) => :less
+    :at_most(_) => :at_most
+    :greater(_) => :greater
+    :at_least(_) => :at_least
+    :one_of(_) => :one_of
+    :not_one_of(_) => :not_one_of
+    :starts_with(_) => :starts_with
+    :not_starts_with(_) => :not_starts_with
+    :contains(_) => :contains
+    :not_contains(_) => :not_contains
+    :is_missing => :is_missing
+    :is_present => :is_present
   }
 }
 

@@ -35,3 +35,7 @@ test "no value passes both a test and its opposite" (test: Test, found: Value?) 
   expect not (matches(test, found) and matches(test.opposite(), found))
   expect test.opposite().opposite() == test
 }
+
+test "a test's operator has the test's name" (test: Test) {
+  expect "{test}".cut('(').0 == test.operator().name
+}

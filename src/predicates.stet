@@ -4,6 +4,7 @@
 // same records in SQL as in a store whose logic has just two values.
 
 import ./conditions { Condition, answer }
+import ./sources { Source, can_filter }
 import ./values { Record }
 
 pub type Predicate =
@@ -41,6 +42,11 @@ pub fn conjunction(parts: [Predicate]) -> Predicate {
     holds(result, record) == every part in parts { holds(part, record) }
   }
 
+  claim if every part in parts { part is :everything } { result is :everything }
+  claim every source: Source {
+    if every part in parts { can_filter(source, part) } { can_filter(source, result) }
+  }
+
   if parts.any(part => part is :nothing) { return :nothing }
   kept = parts.filter(part => part is not :everything)
   if kept.is_empty() { :everything } else if kept.size == 1 { kept[0] } else { :all_of(kept) }
@@ -50,6 +56,12 @@ pub fn conjunction(parts: [Predicate]) -> Predicate {
 pub fn disjunction(parts: [Predicate]) -> Predicate {
   claim every record: Record {
     holds(result, record) == any part in parts { holds(part, record) }
+  }
+
+  claim every source: Source {
+    if source.has_or and every part in parts { can_filter(source, part) } {
+      can_filter(source, result)
+    }
   }
 
   if parts.any(part => part is :everything) { return :everything }

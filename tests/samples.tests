@@ -1,6 +1,6 @@
 // Random filters and records. They use so few fields and values that they often overlap.
 
-import pushdown { Filter, Order, Record, SortKey, Test, Value }
+import pushdown { Column, Filter, Operator, Order, Record, SortKey, Source, Test, Value }
 import random { Rng }
 
 pub const field_names: List<Text> = ["count", "name", "weight", "is_new", "added"]
@@ -52,6 +52,26 @@ pub fn random_sort(edit rng: Rng) -> List<SortKey> {
   List.filled_by(rng.below(4), _ => {
     SortKey { field: pick(edit rng, field_names + ["id"]), order: pick(edit rng, Order.all) }
   })
+}
+
+// Sources range from one that can do nothing to one that can do everything.
+pub fn random_source(edit rng: Rng) -> Source {
+  strength = rng.below(6)
+  var columns = Map<Text, Column>()
+  for field in field_names + ["id"] {
+    if rng.below(3) > strength { continue }
+    columns[field] = Column {
+      operators: Operator.all.filter(_ => rng.below(5) < strength),
+      orders: Order.all.filter(_ => rng.below(5) < strength),
+    }
+  }
+
+  Source {
+    columns,
+    has_or: rng.below(2) == 0,
+    has_limit: rng.below(4) > 0,
+    max_sort_keys: rng.below(4),
+  }
 }
 
 // Each record has its position as its "id", and lacks about a quarter of its other values.

@@ -1,0 +1,102 @@
+// Divides a predicate into one that a source can run, and a remainder.
+
+import ./conditions { Condition }
+import ./predicates { Predicate, conjunction, disjunction, holds }
+import ./sources { Source, can_filter }
+import ./values { Record }
+
+// A record has to pass both parts.
+pub data Split { pushed: Predicate, remainder: Predicate }
+
+pub spec fn is_faithful(split: Split, whole: Predicate) -> Bool {
+  every record: Record {
+    holds(whole, record) == (holds(split.pushed, record) and holds(split.remainder, record))
+  }
+}
+
+// Whether a record passes the predicate once all that the source lacks is taken as true.
+pub spec fn passes_supported_parts(predicate: Predicate, source: Source, record: Record) -> Bool {
+  match predicate {
+    :everything => true
+    :nothing => false
+    :condition(condition) => not source.supports(condition) or holds(predicate, record)
+    :all_of(parts) => every part in parts { passes_supported_parts(part, source, record) }
+    :any_of(parts) => {
+      not source.has_or or any part in parts { passes_supported_parts(part, source, record) }
+    }
+  }
+}
+
+// A split loses and adds no record, asks only what the source can do, and asks all of that.
+pub spec fn is_split_of(split: Split, whole: Predicate, source: Source) -> Bool {
+  is_faithful(split, whole)
+    and can_filter(source, split.pushed)
+    and (not can_filter(source, whole) or split.remainder is :everything)
+    and every record: Record {
+      if holds(split.pushed, record) { passes_supported_parts(whole, source, record) }
+    }
+}
+
+pub fn split(predicate: Predicate, source: Source) -> Split {
+  claim is_split_of(result, predicate, source)
+
+  match predicate {
+    :everything | :nothing => exact(predicate)
+    :condition(condition) => split_condition(condition, source)
+    :all_of(parts) => split_all_of(parts, source)
+    :any_of(parts) if source.has_or => split_any_of(parts, source)
+    :any_of(_) => Split { pushed: :everything, remainder: predicate }
+  }
+}
+
+fn split_condition(condition: Condition, source: Source) -> Split {
+  claim is_split_of(result, :condition(condition), source)
+
+  if source.supports(condition) { return exact(:condition(condition)) }
+  Split { pushed: :everything, remainder: :condition(condition) }
+}
+
+fn split_all_of(parts: List<Predicate>, source: Source) -> Split {
+  claim is_split_of(result, :all_of(parts), source)
+
+  splits = parts.map(part => split(part, source))
+  pushed = splits.map(each => each.pushed)
+  remainders = splits.map(each => each.remainder)
+  prove every i in 0..parts.size { is_split_of(splits[i], parts[i], source) }
+  prove every record: Record {
+    every i in 0..parts.size {
+      holds(parts[i], record) == (holds(pushed[i], record) and holds(remainders[i], record))
+    }
+  }
+
+  prove every record: Record {
+    every i in 0..parts.size {
+      if holds(pushed[i], record) { passes_supported_parts(parts[i], source, record) }
+    }
+  }
+
+  prove every part in pushed { can_filter(source, part) }
+  Split { pushed: conjunction(pushed), remainder: conjunction(remainders) }
+}
+
+fn split_any_of(parts: List<Predicate>, source: Source) -> Split {
+  proved require source.has_or
+  claim is_split_of(result, :any_of(parts), source)
+
+  splits = parts.map(part => split(part, source))
+  branches = splits.map(each => each.pushed)
+  prove every i in 0..parts.size { is_split_of(splits[i], parts[i], source) }
+  prove every record: Record {
+    every i in 0..parts.size {
+      holds(parts[i], record) == (holds(branches[i], record) and holds(splits[i].remainder, record))
+    }
+  }
+
+  pushed = disjunction(branches)
+
+  // A record doesn't say which branch let it in, so one loose branch means testing them all again.
+  if splits.all(each => each.remainder is :everything) { return exact(pushed) }
+  Split { pushed, remainder: :any_of(parts) }
+}
+
+fn exact(take pushed: Predicate) -> Split { Split { pushed, remainder: :everything } }
