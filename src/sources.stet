@@ -2,7 +2,8 @@
 
 import ./conditions { Condition, Operator }
 import ./predicates { Predicate }
-import ./sorting { Order }
+import ./sorting { Order, SortKey }
+import ./stages { Stage }
 
 // List an operator or an order only if the source gives it this package's meaning.
 pub data Column { operators: List<Operator> = [], orders: List<Order> = [] }
@@ -31,4 +32,18 @@ pub spec fn can_filter(source: Source, predicate: Predicate) -> Bool {
       source.has_or and parts.size > 0 and every part in parts { can_filter(source, part) }
     }
   }
+}
+
+pub fn Source.supports_key(self, key: SortKey) -> Bool {
+  @columns.get(key.field) is some(column) and column.orders.has(key.order)
+}
+
+pub spec fn can_sort(source: Source, keys: [SortKey]) -> Bool {
+  keys.size <= source.max_sort_keys and every key in keys { source.supports_key(key) }
+}
+
+pub spec fn can_run(source: Source, stage: Stage) -> Bool {
+  can_filter(source, stage.filter)
+    and can_sort(source, stage.sort)
+    and (source.has_limit or stage.limit is none)
 }

@@ -1,6 +1,6 @@
 // A plain version of what a request means. It calls none of the package's code.
 
-import pushdown { Filter, Record, SortKey, Test, Value }
+import pushdown { Filter, Record, Request, SortKey, Test, Value }
 
 // With the verdicts numbered like this, "and" is the minimum and "or" is the maximum.
 const no = -1
@@ -8,6 +8,11 @@ const unknown = 0
 const yes = 1
 
 pub fn is_selected(filter: Filter, record: Record) -> Bool { judge(filter, record) == yes }
+
+pub fn answer(request: Request, records: List<Record>) -> List<Record> {
+  ordered = sorted(records.filter(record => is_selected(request.filter, record)), request.sort)
+  ordered.first_items(request.limit else ordered.size)
+}
 
 // Sorts by one key at a time, from the last to the first, so that ties keep their order.
 pub fn sorted(records: List<Record>, keys: [SortKey]) -> List<Record> {

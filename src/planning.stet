@@ -1,0 +1,92 @@
+// Decides which side filters, sorts and limits.
+
+import ./complexity { Limits }
+import ./filters { selects }
+import ./predicates { holds }
+import ./refusals { Refusal }
+import ./requests { Request, check_request, is_acceptable }
+import ./schemas { Access, Schema }
+import ./sorting { SortKey }
+import ./sources { Source, can_filter, can_run, can_sort }
+import ./splitting { passes_supported_parts, split }
+import ./stages { Stage }
+import ./values { Record }
+
+// Ask the source for `source`, and pass what it returns through `local`. Only `plan` makes one.
+pub type Plan { pub readonly source: Stage, pub readonly local: Stage }
+  // The source never cuts off rows that the local stage might have needed.
+  claim @source.limit is none or (@local.filter is :everything and @local.sort.is_empty())
+
+// Whether each part of the request is done by one stage or the other.
+pub spec fn carries_out(plan: Plan, request: Request) -> Bool {
+  (every record: Record {
+    selects(request.filter, record)
+      == (holds(plan.source.filter, record) and holds(plan.local.filter, record))
+  })
+    and (plan.local.sort == request.sort
+      or (plan.local.sort.is_empty() and plan.source.sort == request.sort))
+    and if plan.source.limit is none {
+      plan.local.limit == request.limit
+    } else {
+      plan.source.limit == request.limit and plan.local.limit is none
+    }
+}
+
+// Whether the source was given all that it can safely do.
+spec fn makes_full_use(plan: Plan, request: Request, source: Source) -> Bool {
+  (not can_sort(source, request.sort) or plan.local.sort.is_empty())
+    and if source.has_limit and plan.local.filter is :everything and plan.local.sort.is_empty() {
+      plan.source.limit == request.limit
+    }
+}
+
+// Checks a client's request, and divides it between the source and the caller.
+pub fn plan(
+  request: Request,
+  schema: Schema,
+  access: Access,
+  source: Source,
+  limits: Limits,
+) -> Plan fails Refusal {
+  claim succeeds == is_acceptable(request, schema, access, limits)
+  claim if fails :wrong_type(field, _) { access.filterable.has(field) }
+  claim if succeeds { carries_out(result, request) }
+  claim if succeeds {
+    can_run(source, result.source) and makes_full_use(result, request, source)
+  }
+
+  claim if succeeds and can_filter(source, request.filter.to_predicate()) {
+    result.local.filter is :everything
+  }
+
+  claim if succeeds {
+    every record: Record {
+      if holds(result.source.filter, record) {
+        passes_supported_parts(request.filter.to_predicate(), source, record)
+      }
+    }
+  }
+
+  check_request(request, schema, access, limits)
+  parts = split(request.filter.to_predicate(), source)
+  var remote = Stage { filter: parts.pushed }, local = Stage { filter: parts.remainder }
+
+  // Filtering keeps the order, so the source can sort even if filtering remains.
+  if source_can_sort(source, request.sort) {
+    remote.sort = request.sort
+  } else {
+    local.sort = request.sort
+  }
+
+  if source.has_limit and local.filter is :everything and local.sort.is_empty() {
+    remote.limit = request.limit
+  } else {
+    local.limit = request.limit
+  }
+
+  Plan { source: remote, local }
+}
+
+fn source_can_sort(source: Source, keys: [SortKey]) -> Bool {
+  keys.size <= source.max_sort_keys and keys.all(key => source.supports_key(key))
+}

@@ -1,0 +1,83 @@
+// Tests the package as its users see it.
+
+import pushdown { Access, Column, Field, Filter, Plan, Request, Schema, SortKey, Source }
+import random
+import ./model
+import ./samples
+
+const schema = Schema.of_pairs([
+  ("id", Field { kind: :int }),
+  ("count", Field { kind: :int }),
+  ("name", Field { kind: :text }),
+  ("weight", Field { kind: :float }),
+  ("is_new", Field { kind: :bool }),
+  ("added", Field { kind: :time }),
+])
+
+const access = Access { filterable: Set.of(schema.keys()), sortable: Set.of(schema.keys()) }
+
+const store = Source {
+  columns: Map.of_pairs([
+    ("id", Column { orders: [:ascending_missing_first] }),
+    ("count", Column { operators: [:less], orders: [:ascending_missing_last] }),
+    ("added", Column { orders: [:ascending_missing_last, :descending_missing_first] }),
+  ]),
+  has_limit: true,
+}
+
+const supported: Filter = :field("count", :less(:int(3)))
+const unsupported: Filter = :field("name", :contains("a"))
+const by_added = SortKey { field: "added" }
+
+fn plan(request: Request, source: Source = store) -> Plan {
+  pushdown.plan(request, schema, access, source)
+}
+
+test "a source that can do it all leaves nothing to do" {
+  whole = plan(Request { filter: supported, sort: [by_added], limit: 5 })
+  expect whole.source.sort == [by_added] and whole.source.limit == 5
+  expect whole.local == pushdown.Stage {}
+}
+
+test "while filtering remains, the source sorts but gets no limit" {
+  limit = each(0, 5)
+  divided = plan(Request { filter: :all_of([supported, unsupported]), sort: [by_added], limit })
+  expect divided.source.sort == [by_added] and divided.source.limit is none
+  expect divided.local.sort.is_empty() and divided.local.limit == limit
+}
+
+test "while sorting remains, the source gets no limit" {
+  sort: List<SortKey> = each(
+    [SortKey { field: "name" }],
+    [SortKey { field: "added", order: :descending_missing_last }],
+    [by_added, SortKey { field: "count" }],
+  )
+
+  divided = plan(Request { filter: supported, sort, limit: 5 })
+  expect divided.source.sort.is_empty() and divided.source.limit is none
+  expect divided.local == pushdown.Stage { sort, limit: 5 }
+}
+
+test "a source with no limits of its own isn't given one" {
+  divided = plan(Request { limit: 5 }, Source { ..store, has_limit: false })
+  expect divided.source.limit is none and divided.local.limit == 5
+}
+
+test "a request is checked before it's planned" {
+  expect plan(Request { sort: [SortKey { field: "cost" }] }) fails :cannot_sort("cost")
+}
+
+test "the two stages give the model's answer" (seed: u64) {
+  var rng = random.new(seed)
+  records = samples.random_records(edit rng, 40)
+  for _ in 0..10 {
+    request = Request {
+      filter: samples.random_filter(edit rng, rng.below(4)),
+      sort: samples.random_sort(edit rng),
+      limit: if rng.below(3) > 0 { rng.below(12) } else { none },
+    }
+
+    divided = plan(request, samples.random_source(edit rng))
+    expect divided.local.run(divided.source.run(records)) == model.answer(request, records)
+  }
+}
