@@ -2,6 +2,7 @@
 
 import ./conditions { Condition }
 import ./predicates { Predicate, conjunction, disjunction, holds }
+import ./rewriting { translate }
 import ./sources { Source, can_filter }
 import ./values { Record }
 
@@ -52,7 +53,7 @@ pub fn split(predicate: Predicate, source: Source) -> Split {
 fn split_condition(condition: Condition, source: Source) -> Split {
   claim is_split_of(result, :condition(condition), source)
 
-  if source.supports(condition) { return exact(:condition(condition)) }
+  if translate(condition, source) is some(translated) { return exact(translated) }
   Split { pushed: :everything, remainder: :condition(condition) }
 }
 

@@ -1,0 +1,58 @@
+import ../tests/model
+import ../tests/samples
+import ./conditions { Operator }
+import ./sources { Column }
+
+fn translated(test: Test, operators: List<Operator>, has_or: Bool = false) -> Predicate? {
+  source = Source { columns: Map.of_pairs([("x", Column { operators })]), has_or }
+  translate(Condition { field: "x", test }, source)
+}
+
+const a = Value.text("a")
+const b = Value.text("b")
+
+expect translated(:equal(a), [:one_of, :at_least, :at_most]) == on("x", :one_of([a]))
+expect translated(:equal(a), [:at_least, :at_most]) == both("x", :at_least(a), :at_most(a))
+expect translated(:not_equal(:bool(true)), [:equal]) == on("x", :equal(:bool(false)))
+expect translated(:not_one_of([a, b]), [:not_equal]) == both("x", :not_equal(a), :not_equal(b))
+
+test "some rewrites need an `or`" {
+  expect translated(:one_of([a, b]), [:equal], has_or: true) == either("x", :equal(a), :equal(b))
+  expect translated(:one_of([a, b]), [:equal]) is none
+  expect translated(:one_of([a]), [:equal]) == on("x", :equal(a))
+}
+
+test "an int's bound moves by one, unless that would overflow" {
+  expect translated(:at_most(:int(5)), [:less]) == on("x", :less(:int(6)))
+  expect translated(:equal(:int(5)), [:less, :greater])
+    == both("x", :greater(:int(4)), :less(:int(6)))
+  expect translated(:at_most(:int(Int.max_value())), [:less]) is none
+  expect translated(:at_most(:float(5.0)), [:less]) is none
+}
+
+test "a prefix becomes a range" {
+  range = [Operator.at_least, :less]
+  expect translated(:starts_with("a"), range) == both("x", :at_least(a), :less(b))
+  expect translated(:starts_with("é"), range) == both("x", :at_least(:text("é")), :less(:text("ê")))
+  expect translated(:starts_with(each("", "a\u{7f}", "¿")), range) is none
+}
+
+test "an empty list is never sent" {
+  expect translated(:one_of([]), Operator.all) == :nothing
+  expect translated(:not_one_of([]), Operator.all) == on("x", :is_present)
+  expect translated(:not_one_of([]), [:not_one_of, :not_equal]) is none
+}
+
+test "with any two operators, a translation means what the model says of the original" {
+  values = samples.values_for(each("count", "name", "weight", "is_new"))
+  operators = [each(Operator.all[..8]), each(Operator.all[..8])]
+  records = values.map(value => Record.of_pairs([("x", value)])) + [Record()]
+  for value in values {
+    for test in samples.tests_with(value, [value, values[1]]) {
+      predicate = translated(test, operators, has_or: true) else continue
+      expect records.all(
+        record => predicate.matches(record) == model.is_selected(:field("x", test), record)
+      )
+    }
+  }
+}
