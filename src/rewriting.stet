@@ -121,7 +121,7 @@ fn expansion(field: Str, test: Test) -> Predicate? {
 
 // Returns the first text after all of those that start with `prefix`, which is "ac" for "ab". It's
 // none if adding one to the last byte doesn't give valid text.
-fn range_end(prefix: Str) -> Text? {
+pub fn range_end(prefix: Str) -> Text? {
   claim if result is some(end) {
     every text: Text { text.starts_with(prefix) == (prefix <= text and text < end) }
   }

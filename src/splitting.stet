@@ -1,6 +1,7 @@
 // Divides a predicate into one that a source can run, and a remainder.
 
 import ./conditions { Condition }
+import ./implication { consequences, entails, strongest }
 import ./predicates { Predicate, conjunction, disjunction, holds }
 import ./rewriting { translate }
 import ./sources { Source, can_filter }
@@ -54,7 +55,18 @@ fn split_condition(condition: Condition, source: Source) -> Split {
   claim is_split_of(result, :condition(condition), source)
 
   if translate(condition, source) is some(translated) { return exact(translated) }
-  Split { pushed: :everything, remainder: :condition(condition) }
+  Split { pushed: loosen(condition, source), remainder: :condition(condition) }
+}
+
+// Returns what the source can test of a condition that it can't express, such as `<=` for `<`.
+fn loosen(condition: Condition, source: Source) -> Predicate {
+  claim can_filter(source, result)
+  claim every record: Record {
+    if holds(:condition(condition), record) { holds(result, record) }
+  }
+
+  usable = strongest(consequences(condition).filter(each => translate(each, source) is not none))
+  conjunction(usable.map(each => translate(each, source) else panic("only these were kept")))
 }
 
 fn split_all_of(parts: List<Predicate>, source: Source) -> Split {

@@ -3,6 +3,7 @@ import ../tests/model
 import ../tests/samples
 import ./conditions { Operator, Test }
 import ./sources { Column }
+import ./values { Value }
 
 fn on(field: Str, test: Test) -> Predicate { :condition(Condition { field, test }) }
 
@@ -48,5 +49,39 @@ test "the two parts select what the model says of the whole" (seed: u64) {
   for record in samples.random_records(edit rng, 30) {
     expect (pushed.matches(record) and remainder.matches(record))
       == model.is_selected(filter, record)
+  }
+}
+
+fn pushed_for(test: Test, operators: List<Operator>) -> Predicate {
+  parts = split(on("x", test), source_with(operators))
+  expect parts.remainder == on("x", test)
+  parts.pushed
+}
+
+test "a condition that the source can't express is loosened, and tested again" {
+  (a, b, c) = (Value.text("a"), Value.text("b"), Value.text("c"))
+  expect pushed_for(:less(b), [:at_most, :is_present]) == on("x", :at_most(b))
+  expect pushed_for(:equal(b), [:starts_with, :contains, :at_least]) == on("x", :starts_with("b"))
+  expect pushed_for(:starts_with("a"), [:at_least, :at_most])
+    == :all_of([on("x", :at_least(a)), on("x", :at_most(b))])
+  expect pushed_for(:one_of([b, c, a]), [:equal, :at_least, :at_most])
+    == :all_of([on("x", :at_least(a)), on("x", :at_most(c))])
+  expect pushed_for(:contains("a"), [:is_present, :starts_with]) == on("x", :is_present)
+  expect pushed_for(:is_missing, [:is_present, :not_equal]) == :everything
+}
+
+// Judges by trying texts. These are enough to tell apart all the tests of "b".
+test "whatever one test of the same text could rule out, the source does rule out" {
+  tests = samples.tests_with(:text("b"), [:text("b")])
+  wanted = each(tests)
+  available = each(tests)
+  texts = ["", "a", "ab", "b", "ba", "c", "cb"]
+  records = texts.map(text => Record.of_pairs([("x", :text(text))])) + [Record()]
+  selected = records.filter(record => model.is_selected(:field("x", wanted), record))
+  if not selected.all(record => model.is_selected(:field("x", available), record)) { return }
+
+  pushed = split(on("x", wanted), source_with([available.operator()])).pushed
+  for record in records.filter(record => pushed.matches(record)) {
+    expect model.is_selected(:field("x", available), record)
   }
 }
