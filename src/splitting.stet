@@ -1,5 +1,6 @@
 // Divides a predicate into one that a source can run, and a remainder.
 
+import ./branches { common_conditions, follows, is_sufficient }
 import ./conditions { Condition }
 import ./implication { consequences, entails, strongest }
 import ./predicates { Predicate, conjunction, disjunction, holds }
@@ -47,7 +48,7 @@ pub fn split(predicate: Predicate, source: Source) -> Split {
     :condition(condition) => split_condition(condition, source)
     :all_of(parts) => split_all_of(parts, source)
     :any_of(parts) if source.has_or => split_any_of(parts, source)
-    :any_of(_) => Split { pushed: :everything, remainder: predicate }
+    :any_of(parts) => split_without_or(parts, source)
   }
 }
 
@@ -109,6 +110,41 @@ fn split_any_of(parts: List<Predicate>, source: Source) -> Split {
 
   // A record doesn't say which branch let it in, so one loose branch means testing them all again.
   if splits.all(each => each.remainder is :everything) { return exact(pushed) }
+  Split { pushed, remainder: :any_of(parts) }
+}
+
+// The source gets what all the branches have in common. That's sometimes the whole story, as when
+// `x = 1 or x = 2` becomes a `one_of`.
+fn split_without_or(parts: List<Predicate>, source: Source) -> Split {
+  proved require not source.has_or
+  claim is_split_of(result, :any_of(parts), source)
+
+  common = common_conditions(parts)
+  splits = common.map(condition => split_condition(condition, source))
+  each_pushed = splits.map(each => each.pushed)
+  prove every i in 0..common.size {
+    is_split_of(splits[i], :condition(common[i]), source) and follows(common[i], :any_of(parts))
+  }
+
+  prove every record: Record {
+    if holds(:any_of(parts), record) {
+      every i in 0..common.size { holds(each_pushed[i], record) }
+    }
+  }
+
+  pushed = conjunction(each_pushed)
+  for at, condition in common {
+    if splits[at].remainder is :everything and is_sufficient(condition, parts) {
+      prove every record: Record {
+        if holds(pushed, record) {
+          holds(each_pushed[at], record) and holds(:any_of(parts), record)
+        }
+      }
+
+      return exact(pushed)
+    }
+  }
+
   Split { pushed, remainder: :any_of(parts) }
 }
 

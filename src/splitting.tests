@@ -85,3 +85,34 @@ test "whatever one test of the same text could rule out, the source does rule ou
     expect model.is_selected(:field("x", available), record)
   }
 }
+
+const x_is_4 = on("x", :equal(:int(4)))
+
+test "without `or`, the source gets the conditions that every branch has" {
+  either = Predicate.any_of([:all_of([x_is_1, y_is_2]), :all_of([z_is_3, x_is_1])])
+  expect split(either, source_with([:equal])) == Split { pushed: x_is_1, remainder: either }
+}
+
+test "without `or`, equalities become a list, or else a range" {
+  either = Predicate.any_of([x_is_4, :any_of([x_is_1, x_is_4])])
+  listed = on("x", :one_of([:int(4), :int(1)]))
+  expect split(either, source_with([:one_of])) == exact(listed)
+
+  range = Predicate.all_of([on("x", :at_least(:int(1))), on("x", :at_most(:int(4)))])
+  expect split(either, source_with([:at_least, :at_most]))
+    == Split { pushed: range, remainder: either }
+}
+
+test "without `or`, a list isn't exact if a branch has other conditions" {
+  either = Predicate.any_of([x_is_1, :all_of([x_is_4, y_is_2])])
+  expect split(either, source_with([:one_of]))
+    == Split { pushed: on("x", :one_of([:int(1), :int(4)])), remainder: either }
+}
+
+test "without `or`, the source gets the widest bound" {
+  source = source_with([:less, :at_most])
+  (below_1, below_9) = (on("x", :less(:int(1))), on("x", :less(:int(9))))
+  expect split(:any_of([below_1, below_9]), source) == exact(below_9)
+  expect split(:any_of([below_1, x_is_4]), source).pushed == on("x", :at_most(:int(4)))
+  expect split(:any_of([below_1, on("x", :is_missing)]), source).pushed == :everything
+}
