@@ -6,7 +6,7 @@ import ./predicates { holds }
 import ./refusals { Refusal }
 import ./requests { Request, check_request, is_acceptable }
 import ./schemas { Access, Schema }
-import ./sorting { SortKey }
+import ./source_order { sort_alike, source_keys }
 import ./sources { Source, can_filter, can_run, can_sort }
 import ./splitting { passes_supported_parts, split }
 import ./stages { Stage }
@@ -18,13 +18,14 @@ pub type Plan { pub readonly source: Stage, pub readonly local: Stage }
   claim @source.limit is none or (@local.filter is :everything and @local.sort.is_empty())
 
 // Whether each part of the request is done by one stage or the other.
-pub spec fn carries_out(plan: Plan, request: Request) -> Bool {
+pub spec fn carries_out(plan: Plan, request: Request, schema: Schema) -> Bool {
   (every record: Record {
     selects(request.filter, record)
       == (holds(plan.source.filter, record) and holds(plan.local.filter, record))
   })
     and (plan.local.sort == request.sort
-      or (plan.local.sort.is_empty() and plan.source.sort == request.sort))
+      or (plan.local.sort.is_empty()
+        and sort_alike(plan.source.sort, request.sort, request.filter.to_predicate(), schema)))
     and if plan.source.limit is none {
       plan.local.limit == request.limit
     } else {
@@ -50,7 +51,7 @@ pub fn plan(
 ) -> Plan fails Refusal {
   claim succeeds == is_acceptable(request, schema, access, limits)
   claim if fails :wrong_type(field, _) { access.filterable.has(field) }
-  claim if succeeds { carries_out(result, request) }
+  claim if succeeds { carries_out(result, request, schema) }
   claim if succeeds {
     can_run(source, result.source) and makes_full_use(result, request, source)
   }
@@ -68,12 +69,13 @@ pub fn plan(
   }
 
   check_request(request, schema, access, limits)
-  parts = split(request.filter.to_predicate(), source)
+  filter = request.filter.to_predicate()
+  parts = split(filter, source)
   var remote = Stage { filter: parts.pushed }, local = Stage { filter: parts.remainder }
 
   // Filtering keeps the order, so the source can sort even if filtering remains.
-  if source_can_sort(source, request.sort) {
-    remote.sort = request.sort
+  if source_keys(request.sort, filter, schema, source) is some(keys) {
+    remote.sort = keys
   } else {
     local.sort = request.sort
   }
@@ -85,8 +87,4 @@ pub fn plan(
   }
 
   Plan { source: remote, local }
-}
-
-fn source_can_sort(source: Source, keys: [SortKey]) -> Bool {
-  keys.size <= source.max_sort_keys and keys.all(key => source.supports_key(key))
 }

@@ -1,11 +1,16 @@
 // The fields that records have, and which of them a client may use.
 
 import ./conditions { Test }
-import ./values { Kind }
+import ./values { Kind, Record }
 
-pub data Field { kind: Kind }
+// Mark a field as required only if no record lacks it. The package relies on that to sort.
+pub data Field { kind: Kind, is_required: Bool = false }
 
 pub type Schema = Map<Text, Field>
+
+pub spec fn has_required_fields(record: Record, schema: Schema) -> Bool {
+  every name, field in schema { not field.is_required or record.has(name) }
+}
 
 // What one client may do. A field that isn't listed is forbidden.
 pub data Access { filterable: Set<Text>, sortable: Set<Text> }

@@ -9,6 +9,16 @@ pub table Order            | is_descending: Bool | puts_missing_first: Bool {
   descending_missing_first | true                | true
 }
 
+// The same direction, with missing values at the other end.
+pub fn Order.with_missing_moved(self) -> Order {
+  match self {
+    :ascending_missing_last => :ascending_missing_first
+    :ascending_missing_first => :ascending_missing_last
+    :descending_missing_last => :descending_missing_first
+    :descending_missing_first => :descending_missing_last
+  }
+}
+
 pub data SortKey { field: Text, order: Order = :ascending_missing_last }
 
 // The first key that tells two records apart decides which comes first.

@@ -122,9 +122,6 @@ fn split_without_or(parts: List<Predicate>, source: Source) -> Split {
   common = common_conditions(parts)
   splits = common.map(condition => split_condition(condition, source))
   each_pushed = splits.map(each => each.pushed)
-  prove every i in 0..common.size {
-    is_split_of(splits[i], :condition(common[i]), source) and follows(common[i], :any_of(parts))
-  }
 
   prove every record: Record {
     if holds(:any_of(parts), record) {

@@ -6,7 +6,7 @@ import ./model
 import ./samples
 
 const schema = Schema.of_pairs([
-  ("id", Field { kind: :int }),
+  ("id", Field { kind: :int, is_required: true }),
   ("count", Field { kind: :int }),
   ("name", Field { kind: :text }),
   ("weight", Field { kind: :float }),
@@ -56,6 +56,21 @@ test "while sorting remains, the source gets no limit" {
   divided = plan(Request { filter: supported, sort, limit: 5 })
   expect divided.source.sort.is_empty() and divided.source.limit is none
   expect divided.local == pushdown.Stage { sort, limit: 5 }
+}
+
+test "for a required field, it doesn't matter where the source puts missing values" {
+  divided = plan(Request { sort: [SortKey { field: "id" }], limit: 5 })
+  expect divided.source.sort == [SortKey { field: "id", order: :ascending_missing_first }]
+  expect divided.source.limit == 5
+}
+
+test "nor does it matter if the filter rules out missing values" {
+  newest = SortKey { field: "added", order: :descending_missing_last }
+  recent = Filter.field("added", :greater(:time(Moment.epoch())))
+  expect plan(Request { filter: recent, sort: [newest] }).source.sort
+    == [SortKey { field: "added", order: :descending_missing_first }]
+  expect plan(Request { filter: :any_of([recent, supported]), sort: [newest] }).source.sort
+    .is_empty()
 }
 
 test "a source with no limits of its own isn't given one" {
