@@ -5,8 +5,9 @@ import ./filters { selects }
 import ./predicates { holds }
 import ./refusals { Refusal }
 import ./requests { Request, check_request, is_acceptable }
-import ./schemas { Access, Schema }
-import ./source_order { sort_alike, source_keys }
+import ./schemas { Access, Schema, has_required_fields }
+import ./sorting { SortKey, precedes }
+import ./source_order { source_keys }
 import ./sources { Source, can_filter, can_run, can_sort }
 import ./splitting { passes_supported_parts, split }
 import ./stages { Stage }
@@ -24,13 +25,23 @@ pub spec fn carries_out(plan: Plan, request: Request, schema: Schema) -> Bool {
       == (holds(plan.source.filter, record) and holds(plan.local.filter, record))
   })
     and (plan.local.sort == request.sort
-      or (plan.local.sort.is_empty()
-        and sort_alike(plan.source.sort, request.sort, request.filter.to_predicate(), schema)))
+      or (plan.local.sort.is_empty() and sorts_as_asked(plan.source.sort, request, schema)))
     and if plan.source.limit is none {
       plan.local.limit == request.limit
     } else {
       plan.source.limit == request.limit and plan.local.limit is none
     }
+}
+
+spec fn sorts_as_asked(keys: [SortKey], request: Request, schema: Schema) -> Bool {
+  every a: Record, b: Record {
+    if selects(request.filter, a)
+        and has_required_fields(a, schema)
+        and selects(request.filter, b)
+        and has_required_fields(b, schema) {
+      precedes(keys, a, b) == precedes(request.sort, a, b)
+    }
+  }
 }
 
 // Whether the source was given all that it can safely do.

@@ -24,6 +24,10 @@ pub fn Stage.run(self, take records: List<Record>) -> List<Record> {
     is_arranged(ordered, old records, self) and identical(result, first_rows(ordered, @limit))
   }
 
+  claim if @sort.is_empty() {
+    identical(result, first_rows((old records).filter(record => holds(@filter, record)), @limit))
+  }
+
   records.retain(record => @filter.matches(record))
   if not @sort.is_empty() { sort_records(edit records, @sort) }
   spec ordered = records
