@@ -68,3 +68,11 @@ pub fn disjunction(parts: [Predicate]) -> Predicate {
   kept = parts.filter(part => part is not :nothing)
   if kept.is_empty() { :nothing } else if kept.size == 1 { kept[0] } else { :any_of(kept) }
 }
+
+pub fn add_field_names(edit names: Set<Text>, predicate: Predicate) {
+  match predicate {
+    :everything | :nothing => {}
+    :condition(condition) => names.add(condition.field)
+    :all_of(parts) | :any_of(parts) => for part in parts { add_field_names(edit names, part) }
+  }
+}

@@ -1,6 +1,6 @@
 // The work that one side does: it filters, then sorts, and then keeps the first rows.
 
-import ./predicates { Predicate, holds }
+import ./predicates { Predicate, add_field_names, holds }
 import ./sorting { SortKey, is_in_order, sort_records }
 import ./values { Record }
 
@@ -34,4 +34,13 @@ pub fn Stage.run(self, take records: List<Record>) -> List<Record> {
   prove is_arranged(ordered, old records, self)
   if @limit is some(limit) { records.truncate(limit) }
   records
+}
+
+// The fields that this stage reads. Fetch all of a local stage's, even if the client won't see
+// them, since a field that wasn't fetched looks like a missing value.
+pub fn Stage.fields(self) -> List<Text> {
+  var names = Set<Text>()
+  add_field_names(edit names, @filter)
+  for key in @sort { names.add(key.field) }
+  names.keys()
 }

@@ -82,17 +82,51 @@ test "a request is checked before it's planned" {
   expect plan(Request { sort: [SortKey { field: "cost" }] }) fails :cannot_sort("cost")
 }
 
+fn random_request(edit rng: random.Rng) -> Request {
+  Request {
+    filter: samples.random_filter(edit rng, rng.below(4)),
+    sort: samples.random_sort(edit rng),
+    limit: if rng.below(3) > 0 { rng.below(12) } else { none },
+  }
+}
+
 test "the two stages give the model's answer" (seed: u64) {
   var rng = random.new(seed)
   records = samples.random_records(edit rng, 40)
   for _ in 0..10 {
-    request = Request {
-      filter: samples.random_filter(edit rng, rng.below(4)),
-      sort: samples.random_sort(edit rng),
-      limit: if rng.below(3) > 0 { rng.below(12) } else { none },
-    }
-
+    request = random_request(edit rng)
     divided = plan(request, samples.random_source(edit rng))
     expect divided.local.run(divided.source.run(records)) == model.answer(request, records)
   }
+}
+
+test "the local stage needs only the fields that it names" (seed: u64) {
+  var rng = random.new(seed)
+  records = samples.random_records(edit rng, 40)
+  request = random_request(edit rng)
+  divided = plan(request, samples.random_source(edit rng))
+
+  needed = divided.local.fields() + ["id"]
+  var fetched = divided.source.run(records)
+  for edit record in fetched { record.retain((name, _) => needed.has(name)) }
+  expect divided.local.run(fetched).map(record => record["id"])
+    == model.answer(request, records).map(record => record["id"])
+}
+
+test "neither stage reads a forbidden field" (seed: u64) {
+  var rng = random.new(seed)
+  hidden = samples.pick(edit rng, samples.field_names)
+  others = Set.of(schema.keys().filter(name => name != hidden))
+  narrow = Access { filterable: others, sortable: others }
+  divided = pushdown.plan(
+    random_request(edit rng),
+    schema,
+    narrow,
+    samples.random_source(edit rng),
+  ) catch refusal {
+    expect refusal == :cannot_filter(hidden) or refusal == :cannot_sort(hidden)
+    return
+  }
+
+  expect not (divided.source.fields() + divided.local.fields()).has(hidden)
 }
