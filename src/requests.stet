@@ -1,5 +1,6 @@
 // A client's request, and the checks that it has to pass.
 
+import json { Json }
 import ./complexity { Limits, check_complexity, is_within }
 import ./filters { Filter }
 import ./refusals { Refusal }
@@ -7,6 +8,13 @@ import ./schemas { Access, Schema, suits }
 import ./sorting { SortKey }
 
 pub data Request { filter: Filter = :all_of([]), sort: List<SortKey> = [], limit: Int? = none }
+
+pub Request is Json
+
+// An unknown name is refused, or a misspelled "filter" would select every record.
+pub fn Request.from_json(body: [u8]) -> Request fails json.Error {
+  json.decode_strict<Request>(body)
+}
 
 pub spec fn is_acceptable(
   request: Request,

@@ -59,3 +59,42 @@ test "there's a limit on sort keys" {
 
 expect try_request(Request { limit: -1 }) fails :negative_limit
 expect "{Refusal.wrong_type("age", :int)}" == `the test doesn't suit "age", whose type is int`
+
+test "a request is read from JSON" {
+  body = """
+    \{
+      "filter": \{"all_of": [
+        \{"field": ["age", \{"less": \{"int": 30}}]},
+        \{"negation": \{"field": ["name", "is_missing"]}}
+      ]},
+      "sort": [\{"field": "name", "order": "descending_missing_last"}],
+      "limit": 10
+    }
+    """
+  expect Request.from_json(body) == Request {
+    filter: :all_of([:field("age", :less(:int(30))), :negation(:field("name", :is_missing))]),
+    sort: [SortKey { field: "name", order: :descending_missing_last }],
+    limit: 10,
+  }
+}
+
+expect Request.from_json(`{}`) == Request {}
+
+test "JSON that could be misread is refused" {
+  body = each(
+    `{"filtre": {"any_of": []}}`,
+    `{"limit": 1, "limit": 2}`,
+    `{"sort": [{"field": "name", "descending": true}]}`,
+    `{"filter": {"all_of": [], "any_of": []}}`,
+    `{"filter": {"field": ["age", {"less": {"int": 1.5}}]}}`,
+    `{"filter": {"field": ["age", {"less": {"float": 1e999}}]}}`,
+    `{"filter": {"field": ["age", {"less": {"float": "NaN"}}]}}`,
+  )
+
+  expect Request.from_json(body) fails json.Error { .. }
+}
+
+test "JSON that's nested very deeply is refused" {
+  body = `{"filter":` + `{"negation":`.repeat(100_000) + `{"all_of":[]}` + "}".repeat(100_001)
+  expect Request.from_json(body) fails json.Error { .. }
+}
