@@ -1,0 +1,21 @@
+import system { FakeLog, FakeStdout }
+
+test "the demo shows each search's stages and its books" {
+  var stdout = FakeStdout.new()
+  code = with Console = edit stdout, Log = FakeLog.new() { main() }
+  expect code == 0
+  expect stdout.out.utf8_lossy().lines() == [
+    "Under 20",
+    "  store: price at_most(int(19)), by price, first 2",
+    "  here:  everything",
+    "  found: Emma",
+    "  found: Persuasion",
+    "Under 20, about the sea",
+    "  store: price at_most(int(19)), by price",
+    `  here:  title contains("Sea"), first 2`,
+    "  found: Toilers of the Sea",
+    "  found: The Sea Wolf",
+    "By what the shop paid",
+    `  refused: can't sort by "cost"`,
+  ]
+}
