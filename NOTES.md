@@ -17,3 +17,20 @@
 4. Nobody can filter or sort by a field that's forbidden to them, or learn about it by trying.
 5. The source is never asked for something that it can't do, and is given all that it can.
 6. A request with a wrong type, or one that's too complex, is refused, and no other request is.
+
+## Other rules that a user would notice
+- An int isn't accepted for a float field, or the reverse. Every kind can be ordered, and false comes
+  before true.
+- A record's value of the wrong kind is present, but every comparison with it is unknown. A sort
+  groups values by their kind.
+- `one_of []` selects nothing, and `not_one_of []` selects the records that have a value. An empty
+  `all_of` selects everything, and an empty `any_of` selects nothing.
+- A sort key with no order is ascending, with missing values last. Records that tie stay in the
+  source's order, so add a unique last key if pages have to be repeatable.
+- A request with no row limit gets every record, and one with a limit of 0 gets none. There's no
+  offset.
+- Only the first fault is reported. Complexity is checked first, then the filter's fields from left
+  to right, then the sort, and then the row limit.
+- `max_depth` can't be set above 256, and JSON can't be nested more than 100 levels deep. A group
+  takes two of those levels.
+- JSON with an unknown or repeated name is refused.

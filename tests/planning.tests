@@ -1,6 +1,6 @@
 // Tests the package as its users see it.
 
-import pushdown { Access, Column, Field, Filter, Plan, Request, Schema, SortKey, Source }
+import pushdown { Access, Column, Field, Filter, Limits, Plan, Request, Schema, SortKey, Source }
 import random
 import ./model
 import ./samples
@@ -129,4 +129,39 @@ test "neither stage reads a forbidden field" (seed: u64) {
   }
 
   expect not (divided.source.fields() + divided.local.fields()).has(hidden)
+}
+
+fn count_in(from: Int, size: Size) -> Filter {
+  :field("count", :one_of(List.filled_by(size, i => pushdown.Value.int(from + i))))
+}
+
+// Each has about 100 nodes or 1000 values, or is as deep as any limit allows.
+fn largest_filter(shape: Int) -> Filter {
+  match shape {
+    0 => count_in(2, 1000)
+    1 => :negation(count_in(2, 1000))
+    2 => :any_of(List.filled_by(99, i => count_in(2 + i * 10, 10)))
+    3 => :any_of(List.filled_by(9, i => Filter.all_of(List.filled_by(10, j => count_in(i - j, 11)))))
+    else => {
+      var filter = count_in(0, 1)
+      for i in 1..256 {
+        filter = if i % 2 == 0 { :all_of([filter]) } else { :any_of([filter, count_in(i + 1, 1)]) }
+      }
+
+      filter
+    }
+  }
+}
+
+test "the largest requests are planned, and give the model's answer" {
+  shape = each(0..5)
+  limits = if shape == 4 { Limits { max_depth: 256, max_nodes: 400 } } else { Limits {} }
+  operators: List<pushdown.Operator> = each([:one_of], [:less, :greater], [:equal, :not_equal])
+  source = Source { columns: Map.of_pairs([("count", Column { operators })]), has_or: each(false, true) }
+
+  var rng = random.new(1)
+  records = samples.random_records(edit rng, 20)
+  request = Request { filter: largest_filter(shape) }
+  divided = pushdown.plan(request, schema, access, source, limits)
+  expect divided.local.run(divided.source.run(records)) == model.answer(request, records)
 }
