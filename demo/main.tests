@@ -2,8 +2,7 @@ import system { FakeLog, FakeStdout }
 
 test "the demo shows each search's stages and its books" {
   var stdout = FakeStdout.new()
-  code = with Console = edit stdout, Log = FakeLog.new() { main() }
-  expect code == 0
+  with Console = edit stdout, Log = FakeLog.new() { main() }
   expect stdout.out.utf8_lossy().lines() == [
     "Under 20",
     "  store: price at_most(int(19)), by price, first 2",

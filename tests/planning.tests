@@ -141,7 +141,9 @@ fn largest_filter(shape: Int) -> Filter {
     0 => count_in(2, 1000)
     1 => :negation(count_in(2, 1000))
     2 => :any_of(List.filled_by(99, i => count_in(2 + i * 10, 10)))
-    3 => :any_of(List.filled_by(9, i => Filter.all_of(List.filled_by(10, j => count_in(i - j, 11)))))
+    3 => :any_of(
+      List.filled_by(9, i => Filter.all_of(List.filled_by(10, j => count_in(i - j, 11))))
+    )
     else => {
       var filter = count_in(0, 1)
       for i in 1..256 {
@@ -157,7 +159,10 @@ test "the largest requests are planned, and give the model's answer" {
   shape = each(0..5)
   limits = if shape == 4 { Limits { max_depth: 256, max_nodes: 400 } } else { Limits {} }
   operators: List<pushdown.Operator> = each([:one_of], [:less, :greater], [:equal, :not_equal])
-  source = Source { columns: Map.of_pairs([("count", Column { operators })]), has_or: each(false, true) }
+  source = Source {
+    columns: Map.of_pairs([("count", Column { operators })]),
+    has_or: each(false, true),
+  }
 
   var rng = random.new(1)
   records = samples.random_records(edit rng, 20)
