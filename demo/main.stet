@@ -1,6 +1,6 @@
 // A bookshop's search. Its store can compare and sort prices, but can't look inside titles.
 
-import pushdown { Access, Column, Field, Predicate, Record, Request, Schema, Source, Stage }
+import pushdown { Access, Column, Field, Record, Request, Schema, Source, Stage }
 
 const schema = Schema.of_pairs([
   ("title", Field { kind: :text, is_required: true }),
@@ -27,7 +27,7 @@ fn book(title: Str, price: Int?) -> Record {
   record
 }
 
-// A real service would turn the stage into its store's own query here.
+// A real service would match on the stage's filter here, to write its store's own query.
 fn ask_store(stage: Stage) -> List<Record> {
   stage.run([
     book("The Sea Wolf", 12),
@@ -49,20 +49,10 @@ fn search(body: Str) {
 }
 
 fn describe(stage: Stage) -> Text {
-  var text = describe_filter(stage.filter)
+  var text = "{stage.filter}"
   for key in stage.sort { text.add(", by {key.field}") }
   if stage.limit is some(limit) { text.add(", first {limit}") }
   text
-}
-
-fn describe_filter(filter: Predicate) -> Text {
-  match filter {
-    :everything => "everything"
-    :nothing => "nothing"
-    :condition(condition) => "{condition.field} {condition.test}"
-    :all_of(parts) => "({parts.map(part => describe_filter(part)).join(" and ")})"
-    :any_of(parts) => "({parts.map(part => describe_filter(part)).join(" or ")})"
-  }
 }
 
 fn main() {

@@ -29,3 +29,10 @@ test "a predicate selects what the model says of its filter" (seed: u64) {
     expect predicate.matches(record) == model.is_selected(filter, record)
   }
 }
+
+test "a predicate can be printed" {
+  filter =
+    Filter.all_of([cheap, :any_of([:field("name", :is_missing), :field("name", :contains("a"))])])
+  expect "{filter.to_predicate()}"
+    == `(price less(int(5)) and (name is_missing or name contains("a")))`
+}

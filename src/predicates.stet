@@ -14,6 +14,19 @@ pub type Predicate =
   | all_of(List<Predicate>)
   | any_of(List<Predicate>)
 
+// This is for people to read. Texts aren't escaped for any query language.
+pub Predicate is Shown {
+  fn text(self) -> Text {
+    match self {
+      :everything => "everything"
+      :nothing => "nothing"
+      :condition(condition) => "{condition.field} {condition.test}"
+      :all_of(parts) => "({parts.map(part => part.text()).join(" and ")})"
+      :any_of(parts) => "({parts.map(part => part.text()).join(" or ")})"
+    }
+  }
+}
+
 pub spec fn holds(predicate: Predicate, record: Record) -> Bool {
   match predicate {
     :everything => true
