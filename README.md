@@ -79,7 +79,7 @@ These hold for every call that returns.
 
 ## What's only tested
 - That the rewrites in the table are found. Any that's used is proved to be safe, but the result isn't always the strongest filter that logic would allow.
-- The small definitions that the proofs share with the code: how two values compare, which operator a test is, which types a test suits, and how its operands are counted and measured.
+- The small definitions that the proofs share with the code: how two values compare, whether a source lists a given test or sort key, which types a test suits, and how its operands are counted and measured.
 - Reading JSON, `Stage.fields`, that a forbidden field gets the same refusal as an unknown one, and that planning ends promptly. The slowest request that we found within the default limits, a megabyte of nested lists, took 0.13 s.
 
 The tests also run random requests and sources against a plain model, in tests/model.tests.
