@@ -31,6 +31,6 @@
   offset.
 - Only the first fault is reported. Complexity is checked first, then the filter's fields from left
   to right, then the sort, and then the row limit.
-- `max_depth` can't be set above 256, and JSON can't be nested more than 100 levels deep. A group
-  takes two of those levels.
+- `max_depth` can't be set above 256. A filter in JSON that's deeper than that is refused as it's
+  read, with a JSON error.
 - JSON with an unknown or repeated name is refused.
