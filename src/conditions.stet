@@ -39,6 +39,18 @@ pub type Operator =
 
 pub data Condition { field: Text, test: Test }
 
+// The values that a client wrote in a test. The rules on types and complexity are about these.
+pub spec fn operands(test: Test) -> [Value] {
+  match test {
+    :equal(value) | :not_equal(value) | :less(value) => [value]
+    :at_most(value) | :greater(value) | :at_least(value) => [value]
+    :one_of(list) | :not_one_of(list) => list
+    :starts_with(text) | :not_starts_with(text) => [Value.text(text)]
+    :contains(text) | :not_contains(text) => [Value.text(text)]
+    :is_missing | :is_present => []
+  }
+}
+
 // What a test means. The answer is none where it's unknown, as it is for a value that's missing or
 // of another kind.
 pub spec fn answer(test: Test, found: Value?) -> Bool? {

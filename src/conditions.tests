@@ -1,3 +1,6 @@
+import ../tests/model
+import ../tests/samples
+
 fn matches(test: Test, found: Value?) -> Bool {
   var record = Record()
   if found is some(value) { record["x"] = value }
@@ -38,4 +41,17 @@ test "no value passes both a test and its opposite" (test: Test, found: Value?) 
 
 test "a test's operator has the test's name" (test: Test) {
   expect "{test}".cut('(').0 == test.operator().name
+}
+
+test "a test and its opposite agree with the model on values of every kind" {
+  operand = each(samples.all_values())
+  list: List<Value> = each([], [operand], [operand, :int(1)])
+  for test in samples.tests_with(operand, list) {
+    for value in samples.all_values() {
+      record = Record.of_pairs([("x", value)])
+      expect matches(test, value) == model.is_selected(:field("x", test), record)
+      expect matches(test.opposite(), value)
+        == model.is_selected(:negation(:field("x", test)), record)
+    }
+  }
 }

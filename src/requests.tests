@@ -1,5 +1,7 @@
+import ../tests/samples
 import ./conditions { Test }
 import ./schemas { Field }
+import ./values { Kind }
 
 const schema = Schema.of_pairs([
   ("name", Field { kind: :text }),
@@ -49,6 +51,23 @@ test "a test has to suit its field's type" {
   )
 
   expect check_only(:field("age", test)) fails :wrong_type("age", :int)
+}
+
+test "each test of a value is accepted for a field of that kind, and for no other" {
+  kind = each(Kind.all)
+  typed = Schema.of_pairs([("age", Field { kind })])
+  for value in samples.all_values() {
+    is_same_kind = "{value}".cut('(').0 == kind.name
+    for test in samples.tests_with(value, [value]) {
+      request = Request { filter: :field("age", test) }
+      if is_same_kind or test is :is_missing | :is_present {
+        expect check_request(request, typed, access, Limits {}) succeeds
+      } else {
+        expect check_request(request, typed, access, Limits {}) fails :wrong_type("age", expected)
+          and expected == kind
+      }
+    }
+  }
 }
 
 test "there's a limit on sort keys" {

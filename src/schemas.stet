@@ -1,7 +1,7 @@
 // The fields that records have, and which of them a client may use.
 
-import ./conditions { Test }
-import ./values { Kind, Record }
+import ./conditions { Test, answer, operands }
+import ./values { Kind, Record, Value }
 
 // Mark a field as required only if no record lacks it. The package relies on that to sort.
 pub data Field { kind: Kind, is_required: Bool = false }
@@ -17,6 +17,13 @@ pub data Access { filterable: Set<Text>, sortable: Set<Text> }
 
 // Whether a test makes sense for a field of this kind.
 pub fn suits(test: Test, kind: Kind) -> Bool {
+  claim result == every operand in operands(test) { operand.kind() == kind }
+
+  // A test that's let through never drops a record because its value couldn't be compared.
+  claim every value: Value {
+    if result and value.kind() == kind { answer(test, value) is not none }
+  }
+
   match test {
     :equal(value) | :not_equal(value) => value.kind() == kind
     :less(value) | :at_most(value) | :greater(value) | :at_least(value) => value.kind() == kind

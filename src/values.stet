@@ -11,6 +11,12 @@ pub type Value = bool(Bool) | int(Int) | float(Finite) | text(Text) | time(Momen
 pub type Record = Map<Text, Value>
 
 pub fn Value.kind(self) -> Kind {
+  claim (result == :bool) == (self is :bool(_))
+  claim (result == :int) == (self is :int(_))
+  claim (result == :float) == (self is :float(_))
+  claim (result == :text) == (self is :text(_))
+  claim (result == :time) == (self is :time(_))
+
   match self {
     :bool(_) => :bool
     :int(_) => :int
@@ -22,6 +28,16 @@ pub fn Value.kind(self) -> Kind {
 
 // Values of different kinds are never less than each other. Texts compare by their bytes.
 pub fn Value.is_less(self, other: Value) -> Bool {
+  // What a filter and a sort mean is defined by this function, so it needs a claim of its own.
+  claim result == match (self, other) {
+    (:bool(false), :bool(true)) => true
+    (:int(a), :int(b)) => a < b
+    (:float(a), :float(b)) => a < b
+    (:text(a), :text(b)) => a.bytes < b.bytes
+    (:time(a), :time(b)) => a.micros() < b.micros()
+    else => false
+  }
+
   match self {
     :bool(a) => other is :bool(b) and not a and b
     :int(a) => other is :int(b) and a < b

@@ -15,6 +15,9 @@ pub fn values_for(field: Str) -> List<Value> {
   }
 }
 
+// Each field's values, so there are several of every kind.
+pub fn all_values() -> List<Value> { field_names.flat_map(field => values_for(field)) }
+
 pub fn pick<T: Copy + Owned>(edit rng: Rng, choices: [T]) -> T {
   rng.choice(choices) else panic("there's something to choose")
 }
