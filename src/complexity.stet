@@ -1,6 +1,6 @@
 // Limits on how much work one request can cause.
 
-import ./conditions { Test }
+import ./conditions { Test, operands }
 import ./filters { Filter }
 import ./refusals { Refusal }
 import ./values { Value }
@@ -17,19 +17,54 @@ pub data Limits {
 }
 
 pub spec fn is_within(filter: Filter, limits: Limits) -> Bool {
-  has_shape(filter, limits.max_depth, limits.max_text_bytes)
+  fits_in_levels(filter, limits.max_depth)
     and node_count(filter) <= limits.max_nodes
     and value_count(filter) <= limits.max_values
+    and texts_fit(filter, limits.max_text_bytes)
 }
 
-// Whether the filter has at most this many levels, and no text that's longer than `text_bytes`.
-spec fn has_shape(filter: Filter, levels: Int, text_bytes: Size) -> Bool {
+// Whether the refusal names a limit that the filter really passes, and gives that limit's value.
+pub spec fn names_passed_limit(refusal: Refusal, filter: Filter, limits: Limits) -> Bool {
+  names_overdraft(refusal, filter, limits, limits.max_depth, limits.max_nodes, limits.max_values)
+}
+
+// The same, for a part of a filter that has only so many levels, nodes and values left to it.
+spec fn names_overdraft(
+  refusal: Refusal,
+  filter: Filter,
+  limits: Limits,
+  levels: Int,
+  nodes: Int,
+  values: Int,
+) -> Bool {
+  refusal is :too_complex(name, allowed) and match name {
+    :max_depth => allowed == limits.max_depth and not fits_in_levels(filter, levels)
+    :max_nodes => allowed == limits.max_nodes and node_count(filter) > nodes
+    :max_values => allowed == limits.max_values and value_count(filter) > values
+    :max_text_bytes => allowed == limits.max_text_bytes and not texts_fit(filter, allowed)
+    :max_sort_keys => false
+  }
+}
+
+spec fn fits_in_levels(filter: Filter, levels: Int) -> Bool {
   levels >= 1 and match filter {
-    :field(_, test) => has_short_texts(test, text_bytes)
-    :all_of(parts) | :any_of(parts) => every part in parts {
-      has_shape(part, levels - 1, text_bytes)
-    }
-    :negation(inner) => has_shape(inner, levels - 1, text_bytes)
+    :field(_, _) => true
+    :all_of(parts) | :any_of(parts) => every part in parts { fits_in_levels(part, levels - 1) }
+    :negation(inner) => fits_in_levels(inner, levels - 1)
+  }
+}
+
+spec fn texts_fit(filter: Filter, max_bytes: Int) -> Bool {
+  match filter {
+    :field(_, test) => operands_fit(test, max_bytes)
+    :all_of(parts) | :any_of(parts) => every part in parts { texts_fit(part, max_bytes) }
+    :negation(inner) => texts_fit(inner, max_bytes)
+  }
+}
+
+spec fn operands_fit(test: Test, max_bytes: Int) -> Bool {
+  every operand in operands(test) {
+    if operand is :text(text) { text.size <= max_bytes }
   }
 }
 
@@ -47,7 +82,7 @@ spec fn value_count(filter: Filter) -> Int {
   claim result >= 0
 
   match filter {
-    :field(_, test) => operand_count(test)
+    :field(_, test) => operands(test).size
     :all_of(parts) | :any_of(parts) => parts.sum(part => value_count(part))
     :negation(inner) => value_count(inner)
   }
@@ -58,7 +93,7 @@ type Allowance { nodes: Size, values: Size }
 // This stops at the first limit that's passed, so it's safe on a filter of any size.
 pub fn check_complexity(filter: Filter, limits: Limits) fails Refusal {
   claim succeeds == is_within(filter, limits)
-  claim never fails :wrong_type(_, _)
+  claim if fails refusal { names_passed_limit(refusal, filter, limits) }
 
   var left = Allowance { nodes: limits.max_nodes, values: limits.max_values }
   spend(edit left, filter, limits.max_depth, limits)
@@ -66,12 +101,15 @@ pub fn check_complexity(filter: Filter, limits: Limits) fails Refusal {
 
 fn spend(edit left: Allowance, filter: Filter, levels: Size, limits: Limits) fails Refusal {
   claim succeeds
-    == (has_shape(filter, levels, limits.max_text_bytes)
+    == (fits_in_levels(filter, levels)
+      and texts_fit(filter, limits.max_text_bytes)
       and node_count(filter) <= old left.nodes
       and value_count(filter) <= old left.values)
   claim if succeeds { left.nodes == old left.nodes - node_count(filter) }
   claim if succeeds { left.values == old left.values - value_count(filter) }
-  claim never fails :wrong_type(_, _)
+  claim if fails refusal {
+    names_overdraft(refusal, filter, limits, levels, old left.nodes, old left.values)
+  }
 
   if levels == 0 { fail :too_complex(:max_depth, limits.max_depth) }
   if left.nodes == 0 { fail :too_complex(:max_nodes, limits.max_nodes) }
@@ -105,6 +143,8 @@ proof fn counts_only_grow(parts: [Filter], at: Int) {
 }
 
 fn operand_count(test: Test) -> Size {
+  claim result == operands(test).size
+
   match test {
     :one_of(list) | :not_one_of(list) => list.size
     :is_missing | :is_present => 0
@@ -113,6 +153,8 @@ fn operand_count(test: Test) -> Size {
 }
 
 fn has_short_texts(test: Test, max_bytes: Size) -> Bool {
+  claim result == operands_fit(test, max_bytes)
+
   match test {
     :equal(value) | :not_equal(value) | :less(value) => is_short(value, max_bytes)
     :at_most(value) | :greater(value) | :at_least(value) => is_short(value, max_bytes)

@@ -1,3 +1,5 @@
+import ../tests/samples
+
 const leaf: Filter = :field("x", :is_present)
 
 fn nested(depth: Size) -> Filter {
@@ -32,16 +34,26 @@ test "values are counted across the whole filter" {
   expect check_complexity(over, Limits {}) fails :too_complex(:max_values, 1000)
 }
 
-test "a text is limited by its bytes, wherever it is" {
-  test = each(
-    Test.equal(:text("éé")),
-    Test.at_least(:text("éé")),
-    Test.not_one_of([:text(""), :text("éé")]),
-    Test.starts_with("éé"),
-    Test.not_contains("éé"),
-  )
+fn tests_with_operands(value: Value, list: List<Value>) -> List<Test> {
+  samples.tests_with(value, list).filter(test => test is not :is_missing | :is_present)
+}
 
+test "each of a test's values is counted, even one that's repeated" {
+  test = each(tests_with_operands(:text("a"), [:text("a"), :text("b"), :text("a")]))
+  count = if test.operator().name.ends_with("one_of") { 3 } else { 1 }
   filter = Filter.field("x", test)
+  check_complexity(filter, Limits { max_values: count })
+  expect check_complexity(filter, Limits { max_values: count - 1 }) fails refusal
+    and refusal == :too_complex(:max_values, count - 1)
+}
+
+test "a test of whether a value is there has no values" {
+  filter = Filter.field("x", each(Test.is_missing, Test.is_present))
+  expect check_complexity(filter, Limits { max_values: 0, max_text_bytes: 0 }) succeeds
+}
+
+test "a text is limited by its bytes, wherever it is" {
+  filter = Filter.field("x", each(tests_with_operands(:text("éé"), [:text(""), :text("éé")])))
   check_complexity(filter, Limits { max_text_bytes: 4 })
   expect check_complexity(filter, Limits { max_text_bytes: 3 }) fails :too_complex(
     :max_text_bytes,
