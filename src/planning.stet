@@ -67,6 +67,11 @@ pub fn plan(
     can_run(source, result.source) and makes_full_use(result, request, source)
   }
 
+  // The source does all of the sort or none of it, so that ties stay in the source's own order.
+  claim if succeeds {
+    result.source.sort.is_empty() or result.local.sort.is_empty()
+  }
+
   claim if succeeds and can_filter(source, request.filter.to_predicate()) {
     result.local.filter is :everything
   }

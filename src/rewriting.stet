@@ -2,7 +2,7 @@
 
 import ./conditions { Condition, Test, answer }
 import ./predicates { Predicate, conjunction, disjunction, holds }
-import ./sources { Source, can_filter }
+import ./sources { Source, can_filter, can_test }
 import ./values { Record, Value }
 
 // The longest useful chains are like this one, from `one_of` to `equal` to `at_most` to `less`.
@@ -19,7 +19,7 @@ pub spec fn is_translation(translated: Predicate, original: Predicate, source: S
 // Returns an equivalent that the source can run, and prefers one that takes fewer rewrites.
 pub fn translate(condition: Condition, source: Source) -> Predicate? {
   claim if result is some(found) { is_translation(found, :condition(condition), source) }
-  claim if source.supports(condition) { result is not none }
+  claim if can_test(source, condition.field, condition.test) { result is not none }
 
   if source.supports(condition) { return :condition(condition) }
   original = Predicate.condition(condition)

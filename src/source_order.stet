@@ -3,7 +3,7 @@
 import ./predicates { Predicate, holds }
 import ./schemas { Schema, has_required_fields }
 import ./sorting { SortKey, precedes }
-import ./sources { Source, can_sort }
+import ./sources { Source, can_sort, can_sort_by }
 import ./values { Record }
 
 // Whether two sort orders agree about all the records that could be in the answer.
@@ -45,7 +45,7 @@ pub fn source_keys(
 // If a value can't be missing, it doesn't matter where the source would put one that was.
 fn stand_in(key: SortKey, filter: Predicate, schema: Schema, source: Source) -> SortKey {
   claim key_alike(result, key, filter, schema)
-  claim if source.supports_key(key) { result == key }
+  claim if can_sort_by(source, key) { result == key }
 
   if source.supports_key(key) { return key }
   is_required = schema.get(key.field) is some(field) and field.is_required

@@ -5,7 +5,7 @@ import ./conditions { Condition }
 import ./implication { consequences, entails, strongest }
 import ./predicates { Predicate, conjunction, disjunction, holds }
 import ./rewriting { translate }
-import ./sources { Source, can_filter }
+import ./sources { Source, can_filter, can_test }
 import ./values { Record }
 
 // A record has to pass both parts.
@@ -22,7 +22,9 @@ pub spec fn passes_supported_parts(predicate: Predicate, source: Source, record:
   match predicate {
     :everything => true
     :nothing => false
-    :condition(condition) => not source.supports(condition) or holds(predicate, record)
+    :condition(condition) => {
+      not can_test(source, condition.field, condition.test) or holds(predicate, record)
+    }
     :all_of(parts) => every part in parts { passes_supported_parts(part, source, record) }
     :any_of(parts) => {
       not source.has_or or any part in parts { passes_supported_parts(part, source, record) }

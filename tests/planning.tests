@@ -1,20 +1,9 @@
 // Tests the package as its users see it.
 
-import pushdown { Access, Column, Field, Filter, Limits, Plan, Request, Schema, SortKey, Source }
+import pushdown { Access, Column, Filter, Limits, Plan, Request, SortKey, Source }
 import random
 import ./model
-import ./samples
-
-const schema = Schema.of_pairs([
-  ("id", Field { kind: :int, is_required: true }),
-  ("count", Field { kind: :int }),
-  ("name", Field { kind: :text }),
-  ("weight", Field { kind: :float }),
-  ("is_new", Field { kind: :bool }),
-  ("added", Field { kind: :time }),
-])
-
-const access = Access { filterable: Set.of(schema.keys()), sortable: Set.of(schema.keys()) }
+import ./samples { access, random_request, schema }
 
 const store = Source {
   columns: Map.of_pairs([
@@ -80,14 +69,6 @@ test "a source with no limits of its own isn't given one" {
 
 test "a request is checked before it's planned" {
   expect plan(Request { sort: [SortKey { field: "cost" }] }) fails :cannot_sort("cost")
-}
-
-fn random_request(edit rng: random.Rng) -> Request {
-  Request {
-    filter: samples.random_filter(edit rng, rng.below(4)),
-    sort: samples.random_sort(edit rng),
-    limit: if rng.below(3) > 0 { rng.below(12) } else { none },
-  }
 }
 
 test "the two stages give the model's answer" (seed: u64) {

@@ -1,7 +1,21 @@
 // Random filters and records. They use so few fields and values that they often overlap.
 
-import pushdown { Column, Filter, Operator, Order, Record, SortKey, Source, Test, Value }
+import pushdown {
+  Access, Column, Field, Filter, Operator, Order, Record, Request, Schema, SortKey, Source, Test,
+  Value,
+}
 import random { Rng }
+
+pub const schema = Schema.of_pairs([
+  ("id", Field { kind: :int, is_required: true }),
+  ("count", Field { kind: :int }),
+  ("name", Field { kind: :text }),
+  ("weight", Field { kind: :float }),
+  ("is_new", Field { kind: :bool }),
+  ("added", Field { kind: :time }),
+])
+
+pub const access = Access { filterable: Set.of(schema.keys()), sortable: Set.of(schema.keys()) }
 
 pub const field_names: List<Text> = ["count", "name", "weight", "is_new", "added"]
 
@@ -55,6 +69,14 @@ pub fn random_sort(edit rng: Rng) -> List<SortKey> {
   List.filled_by(rng.below(4), _ => {
     SortKey { field: pick(edit rng, field_names + ["id"]), order: pick(edit rng, Order.all) }
   })
+}
+
+pub fn random_request(edit rng: Rng) -> Request {
+  Request {
+    filter: random_filter(edit rng, rng.below(4)),
+    sort: random_sort(edit rng),
+    limit: if rng.below(3) > 0 { rng.below(12) } else { none },
+  }
 }
 
 // Sources range from one that can do nothing to one that can do everything.

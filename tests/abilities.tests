@@ -1,0 +1,57 @@
+// Runs plans on a strict source, which fails the test if it's asked for anything that it lacks.
+
+import pushdown { Column, Order, Predicate, Request, SortKey, Source, Stage }
+import random
+import ./samples { access, schema }
+
+fn expect_can_run(source: Source, stage: Stage) {
+  expect_can_filter(source, stage.filter)
+  expect stage.sort.size <= source.max_sort_keys
+  expect stage.sort.all(key => source.columns[key.field].orders.has(key.order))
+  expect source.has_limit or stage.limit is none
+}
+
+fn expect_can_filter(source: Source, predicate: Predicate) {
+  match predicate {
+    :everything | :nothing => {}
+    :condition(condition) => {
+      name = "{condition.test}".cut('(').0
+      expect source.columns[condition.field].operators.any(operator => operator.name == name)
+      expect condition.test is not :one_of([]) | :not_one_of([])
+
+      // A rewrite mustn't bring in a value of another kind, which a database would refuse.
+      request = Request { filter: :field(condition.field, condition.test) }
+      expect pushdown.plan(request, schema, access, source) succeeds
+    }
+    :all_of(parts) | :any_of(parts) => {
+      expect not parts.is_empty() and (source.has_or or predicate is :all_of(_))
+      for part in parts { expect_can_filter(source, part) }
+    }
+  }
+}
+
+test "a source is only asked for what it has" (seed: u64) {
+  var rng = random.new(seed)
+  for _ in 0..10 {
+    source = samples.random_source(edit rng)
+    request = samples.random_request(edit rng)
+    expect_can_run(source, pushdown.plan(request, schema, access, source).source)
+  }
+}
+
+test "the source sorts only if it lists that order for that field" {
+  key = SortKey { field: each("count", "weight", "name"), order: each(Order.all) }
+  listed = each(Order.all)
+  source = Source {
+    columns: Map.of_pairs([("count", Column { orders: [listed] }), ("weight", Column {})]),
+    has_limit: true,
+  }
+
+  divided = pushdown.plan(Request { sort: [key], limit: 5 }, schema, access, source)
+  whole = Stage { sort: [key], limit: 5 }
+  if key == SortKey { field: "count", order: listed } {
+    expect divided.source == whole and divided.local == Stage {}
+  } else {
+    expect divided.source == Stage {} and divided.local == whole
+  }
+}
