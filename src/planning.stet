@@ -1,10 +1,10 @@
 // Decides which side filters, sorts and limits.
 
-import ./complexity { Limits }
+import ./complexity { Limits, check_complexity, is_within, names_passed_limit }
 import ./filters { selects }
 import ./predicates { holds }
 import ./refusals { Refusal }
-import ./requests { Request, check_request, is_acceptable }
+import ./requests { Request, check_request, first_fault, is_acceptable }
 import ./schemas { Access, Schema, has_required_fields }
 import ./sorting { SortKey, precedes }
 import ./source_order { source_keys }
@@ -62,6 +62,15 @@ pub fn plan(
 ) -> Plan fails Refusal {
   claim succeeds == is_acceptable(request, schema, access, limits)
   claim if fails :wrong_type(field, _) { access.filterable.has(field) }
+  claim if check_complexity(request.filter, limits) fails refusal { fails refusal }
+  claim if fails refusal {
+    if is_within(request.filter, limits) {
+      first_fault(request, schema, access, limits) == refusal
+    } else {
+      names_passed_limit(refusal, request.filter, limits)
+    }
+  }
+
   claim if succeeds { carries_out(result, request, schema) }
   claim if succeeds {
     can_run(source, result.source) and makes_full_use(result, request, source)

@@ -38,7 +38,8 @@ test "a forbidden field is found even where it couldn't affect the answer" {
 
 test "sorting needs a permission of its own" {
   name = each("age", "salary", "bonus", "ghost")
-  request = Request { sort: [SortKey { field: "name" }, SortKey { field: name }] }
+  key = SortKey { field: name, order: each(sorting.Order.all) }
+  request = Request { sort: [SortKey { field: "name" }, key] }
   expect try_request(request) fails :cannot_sort(refused) and refused == name
 }
 
@@ -77,7 +78,42 @@ test "there's a limit on sort keys" {
 }
 
 expect try_request(Request { limit: -1 }) fails :negative_limit
-expect "{Refusal.wrong_type("age", :int)}" == `the test doesn't suit "age", whose type is int`
+
+test "only the first fault is reported" {
+  var parts: List<Filter> = [
+    :field("age", :contains("3")),
+    :negation(:field("salary", :is_missing)),
+    :field("name", :equal(:text("a".repeat(1001)))),
+  ]
+
+  var sort = ["name", "age", "bonus"].map(field => SortKey { field })
+  sort.grow_to(9, SortKey { field: "name" })
+
+  // After each refusal, that one fault is mended.
+  expect try_faulty(parts, sort) fails :too_complex(:max_text_bytes, 1000)
+  parts.truncate(2)
+  expect try_faulty(parts, sort) fails :too_complex(:max_sort_keys, 8)
+  sort.truncate(3)
+  expect try_faulty(parts, sort) fails :wrong_type("age", :int)
+  expect try_faulty(parts[1..], sort) fails :cannot_filter("salary")
+  expect try_faulty([], sort) fails :cannot_sort("age")
+  expect try_faulty([], sort[2..]) fails :cannot_sort("bonus")
+  expect try_faulty([], []) fails :negative_limit
+}
+
+fn try_faulty(parts: List<Filter>, sort: List<SortKey>) {
+  try_request(Request { filter: :any_of(parts), sort, limit: -1 })
+}
+
+fn message(refusal: Refusal) -> Text { "{refusal}" }
+
+test message {
+  :cannot_filter("age")         => `can't filter by "age"`
+  :cannot_sort("age")           => `can't sort by "age"`
+  :wrong_type("age", :int)      => `the test doesn't suit "age", whose type is int`
+  :negative_limit               => "the row limit can't be negative"
+  :too_complex(:max_nodes, 100) => "the request is too complex, since max_nodes is 100"
+}
 
 test "a request is read from JSON" {
   body = """

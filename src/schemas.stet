@@ -15,9 +15,23 @@ pub spec fn has_required_fields(record: Record, schema: Schema) -> Bool {
 // What one client may do. A field that isn't listed is forbidden.
 pub data Access { filterable: Set<Text>, sortable: Set<Text> }
 
+// These two are all that a client may know about a field. To the client, a forbidden field is just
+// like one that doesn't exist.
+pub spec fn filterable_kind(name: Text, schema: Schema, access: Access) -> Kind? {
+  if access.filterable.has(name) and schema.has(name) { schema[name].kind } else { none }
+}
+
+pub spec fn is_sortable(name: Text, schema: Schema, access: Access) -> Bool {
+  access.sortable.has(name) and schema.has(name)
+}
+
+pub spec fn has_operands_of(test: Test, kind: Kind) -> Bool {
+  every operand in operands(test) { operand.kind() == kind }
+}
+
 // Whether a test makes sense for a field of this kind.
 pub fn suits(test: Test, kind: Kind) -> Bool {
-  claim result == every operand in operands(test) { operand.kind() == kind }
+  claim result == has_operands_of(test, kind)
 
   // A test that's let through never drops a record because its value couldn't be compared.
   claim every value: Value {
