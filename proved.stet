@@ -1,11 +1,11 @@
 // The package's promises from end to end. This file is only here for its proofs.
 
-import ./pushdown { Access, Limits, Plan, Record, Request, Schema, Source, plan }
+import ./pushdown { Access, Limits, Plan, Record, Refusal, Request, Schema, Source, plan }
 import ./src/filters { Filter, selects, verdict }
 import ./src/planning { carries_out }
 import ./src/predicates { holds }
-import ./src/requests { is_permitted }
-import ./src/schemas { has_required_fields }
+import ./src/requests { filter_fault, is_permitted, sort_fault }
+import ./src/schemas { filterable_kind, has_required_fields, is_sortable }
 import ./src/sorting { SortKey, is_in_order, precedes }
 import ./src/stages { first_rows, is_arranged }
 
@@ -105,4 +105,63 @@ proof fn same_verdict(filter: Filter, access: Access, a: Record, b: Record) {
   require is_permitted(filter, access), agree_on(access.filterable, a, b)
 
   claim verdict(filter, a) == verdict(filter, b)
+}
+
+pub data Service { schema: Schema, access: Access, source: Source }
+
+// Whether two services let a client use the same fields. Each may have any others, of any kinds.
+spec fn look_alike(a: Service, b: Service) -> Bool {
+  every name: Text {
+    filterable_kind(name, a.schema, a.access) == filterable_kind(name, b.schema, b.access)
+      and is_sortable(name, a.schema, a.access) == is_sortable(name, b.schema, b.access)
+  }
+}
+
+// No request can tell a client whether a forbidden field exists, what its type is, or what the
+// source can do with it. Both services accept the request, or both give it the same refusal.
+pub fn refusals_give_nothing_away(request: Request, a: Service, b: Service, limits: Limits) -> Bool
+    fails nothing {
+  proved require look_alike(a, b)
+  claim result
+
+  proof same_filter_fault(request.filter, a, b)
+  proof same_sort_fault(request.sort, a, b)
+  refusal_from(a, request, limits) == refusal_from(b, request, limits)
+}
+
+fn refusal_from(service: Service, request: Request, limits: Limits) -> Refusal? {
+  _ = plan(request, service.schema, service.access, service.source, limits) catch refusal {
+    return refusal
+  }
+
+  none
+}
+
+proof fn same_filter_fault(filter: Filter, a: Service, b: Service) {
+  require look_alike(a, b)
+
+  claim filter_fault(filter, a.schema, a.access) == filter_fault(filter, b.schema, b.access)
+
+  match filter {
+    :field(_, _) => {}
+    :all_of(parts) | :any_of(parts) => {
+      prove every part in parts {
+        filter_fault(part, a.schema, a.access) == filter_fault(part, b.schema, b.access)
+      } by {
+        same_filter_fault(part, a, b)
+      }
+
+      prove identical(
+        parts.map(part => filter_fault(part, a.schema, a.access)),
+        parts.map(part => filter_fault(part, b.schema, b.access)),
+      )
+    }
+    :negation(inner) => same_filter_fault(inner, a, b)
+  }
+}
+
+proof fn same_sort_fault(keys: [SortKey], a: Service, b: Service) {
+  require look_alike(a, b)
+
+  claim sort_fault(keys, a.schema, a.access) == sort_fault(keys, b.schema, b.access)
 }

@@ -89,6 +89,7 @@ pub fn check_request(request: Request, schema: Schema, access: Access, limits: L
   claim succeeds == is_acceptable(request, schema, access, limits)
   claim if fails :wrong_type(field, _) { access.filterable.has(field) }
   claim if check_complexity(request.filter, limits) fails refusal { fails refusal }
+  claim if succeeds { first_fault(request, schema, access, limits) is none }
   claim if fails refusal {
     if is_within(request.filter, limits) {
       first_fault(request, schema, access, limits) == refusal
