@@ -57,6 +57,8 @@ A `Refusal` prints as a message that's safe to send to the client.
 | `name starts_with "ab"` | `>=` and `<` | `name >= "ab" and name < "ac"` | nothing |
 | `weight < 1.5` | `<=` | `weight <= 1.5` | the whole filter |
 
+Unless a `Source` says otherwise, it has no `or` and no row limits, and sorts by one key at most.
+
 The source sorts if it supports all of the keys, and otherwise doesn't sort at all. Its place for missing values is ignored for a field that's required, or whose value the filter needs. It gets the row limit only if no filtering or sorting is left.
 
 ## Your part
