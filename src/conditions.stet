@@ -133,6 +133,11 @@ pub fn Test.opposite(self) -> Test {
   }
 }
 
+// So a test's opposite isn't just any equivalent, such as a list of one value for `not_equal`.
+pub proof fn opposites_come_in_pairs(test: Test) {
+  claim identical(test.opposite().opposite(), test)
+}
+
 pub fn Test.operator(self) -> Operator {
   match self {
     :equal(_) => :equal

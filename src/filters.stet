@@ -2,6 +2,8 @@
 
 import ./conditions { Condition, Test, answer }
 import ./predicates { Predicate, conjunction, disjunction, holds }
+import ./sources { Source, can_filter }
+import ./support { passes_as_written, passes_supported_parts, supports_whole }
 import ./values { Record }
 
 pub type Filter = field(Text, Test) | all_of(List<Filter>) | any_of(List<Filter>) | negation(Filter)
@@ -27,6 +29,17 @@ pub spec fn selects(filter: Filter, record: Record) -> Bool { verdict(filter, re
 // Returns a predicate for the records on which the filter's verdict is `wanted`.
 pub fn Filter.to_predicate(self, wanted: Bool = true) -> Predicate {
   claim every record: Record { holds(result, record) == (verdict(self, record) == wanted) }
+
+  // An equivalent isn't enough, since a source might not be able to run it.
+  claim every source: Source {
+    if supports_whole(self, wanted, source) { can_filter(source, result) }
+  }
+
+  claim every source: Source, record: Record {
+    if passes_supported_parts(result, source, record) {
+      passes_as_written(self, wanted, source, record)
+    }
+  }
 
   match self {
     :field(field, test) => {

@@ -9,8 +9,9 @@ import ./schemas { Access, Schema, has_required_fields }
 import ./sorting { SortKey, precedes }
 import ./source_order { source_keys }
 import ./sources { Source, can_filter, can_run, can_sort }
-import ./splitting { passes_supported_parts, split }
+import ./splitting { split }
 import ./stages { Stage }
+import ./support { passes_as_written, passes_supported_parts, supports_whole }
 import ./values { Record }
 
 // Ask the source for `source`, and pass what it returns through `local`. Only `plan` makes one.
@@ -82,6 +83,10 @@ pub fn plan(
     result.source.sort.is_empty() or result.local.sort.is_empty()
   }
 
+  claim if succeeds and supports_whole(request.filter, true, source) {
+    result.local.filter is :everything
+  }
+
   claim if succeeds and can_filter(source, request.filter.to_predicate()) {
     result.local.filter is :everything
   }
@@ -90,6 +95,7 @@ pub fn plan(
     every record: Record {
       if holds(result.source.filter, record) {
         passes_supported_parts(request.filter.to_predicate(), source, record)
+          and passes_as_written(request.filter, true, source, record)
       }
     }
   }

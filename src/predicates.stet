@@ -5,6 +5,7 @@
 
 import ./conditions { Condition, answer }
 import ./sources { Source, can_filter }
+import ./support { passes_supported_parts }
 import ./values { Record }
 
 pub type Predicate =
@@ -60,6 +61,12 @@ pub fn conjunction(parts: [Predicate]) -> Predicate {
     if every part in parts { can_filter(source, part) } { can_filter(source, result) }
   }
 
+  claim every source: Source, record: Record {
+    if passes_supported_parts(result, source, record) {
+      every part in parts { passes_supported_parts(part, source, record) }
+    }
+  }
+
   if parts.any(part => part is :nothing) { return :nothing }
   kept = parts.filter(part => part is not :everything)
   if kept.is_empty() { :everything } else if kept.size == 1 { kept[0] } else { :all_of(kept) }
@@ -74,6 +81,12 @@ pub fn disjunction(parts: [Predicate]) -> Predicate {
   claim every source: Source {
     if source.has_or and every part in parts { can_filter(source, part) } {
       can_filter(source, result)
+    }
+  }
+
+  claim every source: Source, record: Record {
+    if source.has_or and passes_supported_parts(result, source, record) {
+      any part in parts { passes_supported_parts(part, source, record) }
     }
   }
 

@@ -5,7 +5,8 @@ import ./conditions { Condition }
 import ./implication { consequences, entails, strongest }
 import ./predicates { Predicate, conjunction, disjunction, holds }
 import ./rewriting { translate }
-import ./sources { Source, can_filter, can_test }
+import ./sources { Source, can_filter }
+import ./support { passes_supported_parts }
 import ./values { Record }
 
 // A record has to pass both parts.
@@ -14,21 +15,6 @@ pub data Split { pushed: Predicate, remainder: Predicate }
 pub spec fn is_faithful(split: Split, whole: Predicate) -> Bool {
   every record: Record {
     holds(whole, record) == (holds(split.pushed, record) and holds(split.remainder, record))
-  }
-}
-
-// Whether a record passes the predicate once all that the source lacks is taken as true.
-pub spec fn passes_supported_parts(predicate: Predicate, source: Source, record: Record) -> Bool {
-  match predicate {
-    :everything => true
-    :nothing => false
-    :condition(condition) => {
-      not can_test(source, condition.field, condition.test) or holds(predicate, record)
-    }
-    :all_of(parts) => every part in parts { passes_supported_parts(part, source, record) }
-    :any_of(parts) => {
-      not source.has_or or any part in parts { passes_supported_parts(part, source, record) }
-    }
   }
 }
 

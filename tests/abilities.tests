@@ -1,6 +1,8 @@
 // Runs plans on a strict source, which fails the test if it's asked for anything that it lacks.
 
-import pushdown { Column, Order, Predicate, Request, SortKey, Source, Stage }
+import pushdown {
+  Column, Condition, Filter, Operator, Order, Predicate, Request, SortKey, Source, Stage,
+}
 import random
 import ./samples { access, schema }
 
@@ -54,4 +56,29 @@ test "the source sorts only if it lists that order for that field" {
   } else {
     expect divided.source == Stage {} and divided.local == whole
   }
+}
+
+test "a source that has everything is left nothing to do" (seed: u64) {
+  var rng = random.new(seed)
+  column = Column { operators: Operator.all, orders: Order.all }
+  source = Source {
+    columns: Map.of(schema.keys(), name => (name, column)),
+    has_or: true,
+    has_limit: true,
+    max_sort_keys: 8,
+  }
+
+  request = samples.random_request(edit rng)
+  divided = pushdown.plan(request, schema, access, source)
+  expect divided.local == Stage {}
+  expect divided.source.sort == request.sort and divided.source.limit == request.limit
+}
+
+test "a source with just one operator gets that test as it was written" {
+  test = each(samples.tests_with(:text("a"), [:text("a"), :text("b")]))
+  source = Source { columns: Map.of_pairs([("name", Column { operators: [test.operator()] })]) }
+  filter = each(Filter.field("name", test), Filter.negation(:negation(:field("name", test))))
+  divided = pushdown.plan(Request { filter }, schema, access, source)
+  expect divided.source.filter == :condition(Condition { field: "name", test })
+  expect divided.local == Stage {}
 }
