@@ -3,11 +3,11 @@
 import ./pushdown { Access, Limits, Plan, Record, Refusal, Request, Schema, Source, plan }
 import ./src/filters { Filter, selects, verdict }
 import ./src/planning { carries_out }
-import ./src/predicates { holds }
+import ./src/predicates { Predicate, holds, mentions }
 import ./src/requests { filter_fault, is_permitted, sort_fault }
 import ./src/schemas { filterable_kind, has_required_fields, is_sortable }
 import ./src/sorting { SortKey, is_in_order, precedes }
-import ./src/stages { first_rows, is_arranged }
+import ./src/stages { Stage, first_rows, is_arranged }
 
 // Whether `ordered` has just the records that the request selects, in the order that it asks for.
 spec fn is_full_answer(ordered: [Record], stored: [Record], request: Request) -> Bool {
@@ -67,6 +67,26 @@ proof fn source_order_survives(
   prove every record in kept {
     selects(request.filter, record) and has_required_fields(record, schema)
   }
+}
+
+// It's enough to fetch the fields that a stage names. Whatever a record's other fields hold, and
+// even if they're left out, the stage keeps it or drops it alike, and gives it the same place.
+pub proof fn named_fields_are_enough(stage: Stage, stored: Record, fetched: Record, other: Record) {
+  require every name in stage.fields() { identical(stored.get(name), fetched.get(name)) }
+
+  claim holds(stage.filter, stored) == holds(stage.filter, fetched)
+  claim precedes(stage.sort, stored, other) == precedes(stage.sort, fetched, other)
+  claim precedes(stage.sort, other, stored) == precedes(stage.sort, other, fetched)
+
+  same_outcome(stage.filter, stored, fetched)
+}
+
+proof fn same_outcome(predicate: Predicate, a: Record, b: Record) {
+  require every name: Text {
+    if mentions(predicate, name) { identical(a.get(name), b.get(name)) }
+  }
+
+  claim holds(predicate, a) == holds(predicate, b)
 }
 
 // A client learns nothing from a forbidden field. Whatever it holds, the same records are selected,

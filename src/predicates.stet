@@ -95,7 +95,19 @@ pub fn disjunction(parts: [Predicate]) -> Predicate {
   if kept.is_empty() { :nothing } else if kept.size == 1 { kept[0] } else { :any_of(kept) }
 }
 
+pub spec fn mentions(predicate: Predicate, name: Text) -> Bool {
+  match predicate {
+    :everything | :nothing => false
+    :condition(condition) => condition.field == name
+    :all_of(parts) | :any_of(parts) => any part in parts { mentions(part, name) }
+  }
+}
+
 pub fn add_field_names(edit names: Set<Text>, predicate: Predicate) {
+  claim every name: Text {
+    names.has(name) == ((old names).has(name) or mentions(predicate, name))
+  }
+
   match predicate {
     :everything | :nothing => {}
     :condition(condition) => names.add(condition.field)

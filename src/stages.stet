@@ -1,6 +1,6 @@
 // The work that one side does: it filters, then sorts, and then keeps the first rows.
 
-import ./predicates { Predicate, add_field_names, holds }
+import ./predicates { Predicate, add_field_names, holds, mentions }
 import ./sorting { SortKey, is_in_order, sort_records }
 import ./values { Record }
 
@@ -39,8 +39,19 @@ pub fn Stage.run(self, take records: List<Record>) -> List<Record> {
 // The fields that this stage reads. Fetch all of a local stage's, even if the client won't see
 // them, since a field that wasn't fetched looks like a missing value.
 pub fn Stage.fields(self) -> List<Text> {
+  claim every name: Text {
+    result.has(name) == (mentions(@filter, name) or any key in @sort { key.field == name })
+  }
+
   var names = Set<Text>()
   add_field_names(edit names, @filter)
-  for key in @sort { names.add(key.field) }
+  for at, key in @sort {
+    invariant every name: Text {
+      names.has(name) == (mentions(@filter, name) or any done in @sort[..at] { done.field == name })
+    }
+
+    names.add(key.field)
+  }
+
   names.keys()
 }

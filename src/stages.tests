@@ -43,3 +43,11 @@ test "a stage sorts as the model does" (seed: u64) {
   sort = samples.random_sort(edit rng)
   expect Stage { sort }.run(records) == model.sorted(records, sort)
 }
+
+test "a stage names each field that it reads, once" {
+  (a, b) =
+    (Condition { field: "a", test: :is_missing }, Condition { field: "b", test: :is_present })
+  filter = Predicate.any_of([:condition(a), :all_of([:nothing, :condition(b), :condition(a)])])
+  sort = ["b", "c"].map(field => SortKey { field })
+  expect Stage { filter, sort }.fields() == ["a", "b", "c"]
+}
