@@ -61,6 +61,8 @@ pub fn plan(
   limits: Limits = Limits {},
 ) -> Plan fails Refusal {
   claim same as planning.plan
+  claim terminates
+  claim never panics except ["deep recursion"]
 
   planning.plan(request, schema, access, source, limits)
 }

@@ -61,6 +61,9 @@ pub fn plan(
   source: Source,
   limits: Limits,
 ) -> Plan fails Refusal {
+  claim terminates
+  claim never panics except ["deep recursion"]
+
   claim succeeds == is_acceptable(request, schema, access, limits)
   claim if fails :wrong_type(field, _) { access.filterable.has(field) }
   claim if check_complexity(request.filter, limits) fails refusal { fails refusal }

@@ -32,6 +32,8 @@ pub fn translate(condition: Condition, source: Source) -> Predicate? {
 
 fn search(predicate: Predicate, source: Source, steps: Size) -> Predicate? {
   claim if result is some(found) { is_translation(found, predicate, source) }
+  claim terminates
+  decreases (steps, weight(predicate))
 
   match predicate {
     :everything | :nothing => predicate
@@ -39,7 +41,7 @@ fn search(predicate: Predicate, source: Source, steps: Size) -> Predicate? {
       if source.supports(condition) { return predicate }
       if steps == 0 { return none }
       for rewritten in rewrites(condition) {
-        // allow(may-not-terminate): Each rewrite uses up a step, and is at most one group deep.
+        // allow(deep-input): Each rewrite uses up a step, and is at most one group deep.
         if search(rewritten, source, steps - 1) is some(found) { return found }
       }
 
@@ -60,10 +62,22 @@ fn search_each(parts: [Predicate], source: Source, steps: Size) -> List<Predicat
       and every i in 0..parts.size { is_translation(found[i], parts[i], source) }
   }
 
+  decreases (steps, 1 + parts.sum(part => weight(part)))
+
   var found = List<Predicate>()
   for part in parts { found.push(try search(part, source, steps)) }
 
   found
+}
+
+// A group outweighs its parts, with one to spare for the call of `search_each` between them.
+spec fn weight(predicate: Predicate) -> Int {
+  claim result >= 0
+
+  match predicate {
+    :everything | :nothing | :condition(_) => 0
+    :all_of(parts) | :any_of(parts) => 2 + parts.sum(part => weight(part))
+  }
 }
 
 // Other ways to say the same thing, with the simplest first.

@@ -20,6 +20,9 @@ pub spec fn is_arranged(ordered: [Record], records: [Record], stage: Stage) -> B
 
 // Does this stage's work in memory. Records that tie stay in the order that they had.
 pub fn Stage.run(self, take records: List<Record>) -> List<Record> {
+  claim terminates
+  claim never panics except ["deep recursion"]
+
   claim any ordered: [Record] {
     is_arranged(ordered, old records, self) and identical(result, first_rows(ordered, @limit))
   }
