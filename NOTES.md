@@ -33,4 +33,5 @@
   to right, then the sort, and then the row limit.
 - `max_depth` can't be set above 256. A filter in JSON that's deeper than that is refused as it's
   read, with a JSON error.
-- JSON with an unknown or repeated name is refused.
+- JSON with an unknown or repeated name is refused, and so is a null anywhere but in `limit`.
+- A time in JSON needs a time zone, and its digits after the microseconds are dropped.

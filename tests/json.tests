@@ -1,0 +1,104 @@
+// The JSON that clients send. It's written out here, since renaming a case would change it unseen.
+
+import json
+import pushdown { Limits, Order, Request, SortKey, Source, Test, Value }
+import random
+import ./samples { access, schema }
+
+fn with_filter(filter: Str) -> Text { `{"filter": ` + filter + "}" }
+fn with_test(test: Str) -> Text { with_filter(`{"field": ["x", ` + test + "]}") }
+fn with_value(value: Str) -> Text { with_test(`{"equal": ` + value + "}") }
+
+fn read_test(test: Str) -> Test {
+  :field("x", found) = Request.from_json(with_test(test)).filter else panic("it's one test of x")
+  found
+}
+
+test read_test {
+  `{"equal": {"int": 1}}`                => :equal(:int(1))
+  `{"not_equal": {"int": 1}}`            => :not_equal(:int(1))
+  `{"less": {"int": 1}}`                 => :less(:int(1))
+  `{"at_most": {"int": 1}}`              => :at_most(:int(1))
+  `{"greater": {"int": 1}}`              => :greater(:int(1))
+  `{"at_least": {"int": 1}}`             => :at_least(:int(1))
+  `{"one_of": [{"int": 2}, {"int": 1}]}` => :one_of([:int(2), :int(1)])
+  `{"not_one_of": []}`                   => :not_one_of([])
+  `{"starts_with": "a"}`                 => :starts_with("a")
+  `{"not_starts_with": "a"}`             => :not_starts_with("a")
+  `{"contains": "a"}`                    => :contains("a")
+  `{"not_contains": "a"}`                => :not_contains("a")
+  `"is_missing"`                         => :is_missing
+  `"is_present"`                         => :is_present
+}
+
+fn read_value(value: Str) -> Value {
+  :equal(found) = read_test(`{"equal": ` + value + "}") else panic("it's a test for equality")
+  found
+}
+
+test read_value {
+  `{"bool": true}`                           => :bool(true)
+  `{"int": 9223372036854775807}`             => :int(Int.max_value())
+  `{"text": " \u00c9 "}`                     => :text(" É ")
+  `{"time": "1970-01-01T02:00:01+02:00"}`    => :time(Moment.epoch() + 1s)
+  `{"time": "1970-01-01T00:00:00.0000019Z"}` => :time(Moment.epoch() + 1us)
+}
+
+expect read_value(`{"float": 2}`) == :float(2.0)
+expect read_value(`{"float": -0.25}`) == :float(-0.25)
+
+fn read_order(name: Str) -> Order {
+  Request.from_json(`{"sort": [{"field": "x", "order": "` + name + `"}]}`).sort[0].order
+}
+
+test read_order {
+  "ascending_missing_last"   => :ascending_missing_last
+  "ascending_missing_first"  => :ascending_missing_first
+  "descending_missing_last"  => :descending_missing_last
+  "descending_missing_first" => :descending_missing_first
+}
+
+expect Request.from_json(with_filter(`{"any_of": []}`)).filter == :any_of([])
+
+expect Request.from_json(`{"sort": [{"field": "x"}], "limit": null}`)
+  == Request { sort: [SortKey { field: "x", order: :ascending_missing_last }] }
+
+test "JSON that leaves a client's meaning in doubt is refused" {
+  body = each(
+    "",
+    "null",
+    `{} {"limit": 1}`,
+    `{"limit": 1.5}`,
+    `{"sort": null}`,
+    `{"sort": [{"field": "a", "field": "b"}]}`,
+    with_filter("null"),
+    with_filter(`{}`),
+    with_filter(`{"all_of": null}`),
+    with_test(`{"is_missing": false}`),
+    with_test(`{"not_one_of": null}`),
+    with_test(`{"less": {"int": 1}, "greater": {"int": 0}}`),
+    with_value("null"),
+    with_value(`{"int": 9223372036854775808}`),
+    with_value(`{"time": "2020-01-01T00:00:00"}`),
+    with_value(`{"time": "2020-02-30T00:00:00Z"}`),
+  )
+
+  expect Request.from_json(body) fails json.Error { .. }
+}
+
+test "a request that's written as JSON reads back the same" (seed: u64) {
+  var rng = random.new(seed)
+  request = samples.random_request(edit rng)
+  expect Request.from_json(json.encode_deep(request)) == request
+}
+
+test "JSON may be as deep as the largest max_depth, and no deeper" {
+  (opening, closing) = each((`{"negation": `, "}"), (`{"any_of": [`, "]}"))
+  test = `{"field": ["count", {"one_of": [{"int": 1}]}]}`
+  deepest = opening.repeat(255) + test + closing.repeat(255)
+
+  request = Request.from_json(with_filter(deepest))
+  roomy = Limits { max_depth: 256, max_nodes: 256 }
+  expect pushdown.plan(request, schema, access, Source { columns: Map() }, roomy) succeeds
+  expect Request.from_json(with_filter(opening + deepest + closing)) fails json.Error { .. }
+}
