@@ -16,6 +16,43 @@ expect translated(:equal(a), [:at_least, :at_most]) == both("x", :at_least(a), :
 expect translated(:not_equal(:bool(true)), [:equal]) == on("x", :equal(:bool(false)))
 expect translated(:not_one_of([a, b]), [:not_equal]) == both("x", :not_equal(a), :not_equal(b))
 
+test "a bool's test can be said with any of the four operators for equality" {
+  truth = each(false, true)
+  alike: List<Test> = [
+    :equal(:bool(truth)),
+    :one_of([:bool(truth)]),
+    :not_equal(:bool(not truth)),
+    :not_one_of([:bool(not truth)]),
+  ]
+
+  available = each(alike)
+  expect translated(each(alike), [available.operator()]) == on("x", available)
+}
+
+test "a comparison is built from two others" {
+  expect translated(:less(a), [:at_most, :not_equal]) == both("x", :at_most(a), :not_equal(a))
+  expect translated(:greater(a), [:at_least, :not_equal]) == both("x", :at_least(a), :not_equal(a))
+
+  (test, first, second) = each(
+    (Test.not_equal(a), Test.less(a), Test.greater(a)),
+    (Test.at_most(a), Test.less(a), Test.equal(a)),
+    (Test.at_least(a), Test.greater(a), Test.equal(a)),
+    (Test.not_starts_with("a"), Test.less(a), Test.at_least(b)),
+  )
+
+  operators = [first.operator(), second.operator()]
+  expect translated(test, operators, has_or: true) == either("x", first, second)
+  expect translated(test, operators) is none
+}
+
+test "rewrites are chained, and the shortest chain wins" {
+  expect translated(:one_of([:int(5)]), [:less, :greater])
+    == both("x", :greater(:int(4)), :less(:int(6)))
+
+  expect translated(:not_equal(:bool(true)), [:equal, :less, :greater], has_or: true)
+    == on("x", :equal(:bool(false)))
+}
+
 test "some rewrites need an `or`" {
   expect translated(:one_of([a, b]), [:equal], has_or: true) == either("x", :equal(a), :equal(b))
   expect translated(:one_of([a, b]), [:equal]) is none
@@ -24,6 +61,8 @@ test "some rewrites need an `or`" {
 
 test "an int's bound moves by one, unless that would overflow" {
   expect translated(:at_most(:int(5)), [:less]) == on("x", :less(:int(6)))
+  expect translated(:less(:int(5)), [:at_most]) == on("x", :at_most(:int(4)))
+  expect translated(:greater(:int(5)), [:at_least]) == on("x", :at_least(:int(6)))
   expect translated(:equal(:int(5)), [:less, :greater])
     == both("x", :greater(:int(4)), :less(:int(6)))
   expect translated(:at_most(:int(Int.max_value())), [:less]) is none

@@ -2,6 +2,7 @@ import random
 import ../tests/model
 import ../tests/samples
 import ./conditions { Operator, Test }
+import ./filters { Filter }
 import ./sources { Column }
 import ./values { Value }
 
@@ -107,6 +108,50 @@ test "without `or`, a list isn't exact if a branch has other conditions" {
   either = Predicate.any_of([x_is_1, :all_of([x_is_4, y_is_2])])
   expect split(either, source_with([:one_of]))
     == Split { pushed: on("x", :one_of([:int(1), :int(4)])), remainder: either }
+}
+
+test "without `or`, the list has each branch's fewest values" {
+  narrowed = Predicate.all_of([on("x", :one_of([:int(1), :int(2), :int(3)])), x_is_1])
+  expect split(:any_of([narrowed, x_is_4]), source_with([:one_of])).pushed
+    == on("x", :one_of([:int(1), :int(4)]))
+}
+
+test "without `or`, a test that every branch has is sent, whatever its operator" {
+  test = each(samples.tests_with(:text("b"), [:text("b"), :text("d")]))
+  either = Predicate.any_of([:all_of([on("x", test), z_is_3]), :all_of([y_is_2, on("x", test)])])
+  source = Source { columns: Map.of_pairs([("x", Column { operators: [test.operator()] })]) }
+  expect split(either, source).pushed == on("x", test)
+}
+
+// A `not_one_of` list is left out, as NOTES.md says. Trying all of its values would be slow.
+fn values_in(test: Test) -> List<Value> {
+  match test {
+    :equal(value) | :not_equal(value) | :less(value) => [value]
+    :at_most(value) | :greater(value) | :at_least(value) => [value]
+    :one_of(list) => list
+    else => []
+  }
+}
+
+// Judges by trying floats on each side of the operands. It only asks for comparisons with a value
+// that's in the filter, since `x = 1` rules out endlessly many others.
+test "without `or`, whatever one comparison could rule out, the source does rule out" {
+  (low, high) = (Value.float(1.0), Value.float(2.0))
+  tests = (samples.tests_with(low, [low]) + samples.tests_with(high, [low, high]))
+  records = [0.5, 1.0, 1.5, 2.0, 2.5].map(x => Record.of_pairs([("x", :float(x))])) + [Record()]
+  (first, second) = (each(tests), each(tests))
+  either = Filter.any_of([:field("x", first), :field("x", second)])
+  selected = records.filter(record => model.is_selected(either, record))
+  written = values_in(first) + values_in(second)
+
+  for available in tests.filter(test => test is not :one_of(_) | :not_one_of(_)) {
+    if not values_in(available).all(value => written.has(value)) { continue }
+    if not selected.all(record => model.is_selected(:field("x", available), record)) { continue }
+    pushed = split(either.to_predicate(), source_with([available.operator()])).pushed
+    for record in records.filter(record => pushed.matches(record)) {
+      expect model.is_selected(:field("x", available), record)
+    }
+  }
 }
 
 test "without `or`, the source gets the widest bound" {
