@@ -30,6 +30,8 @@ test "a predicate selects what the model says of its filter" (seed: u64) {
   }
 }
 
+expect "{Predicate.everything} {Predicate.nothing}" == "everything nothing"
+
 test "a predicate can be printed" {
   filter =
     Filter.all_of([cheap, :any_of([:field("name", :is_missing), :field("name", :contains("a"))])])

@@ -1,6 +1,6 @@
 // Tests the package as its users see it.
 
-import pushdown { Access, Column, Filter, Limits, Plan, Request, SortKey, Source }
+import pushdown { Access, Column, Filter, Limits, Order, Plan, Request, SortKey, Source }
 import random
 import ./model
 import ./samples { access, random_request, schema }
@@ -60,6 +60,37 @@ test "nor does it matter if the filter rules out missing values" {
     == [SortKey { field: "added", order: :descending_missing_first }]
   expect plan(Request { filter: :any_of([recent, supported]), sort: [newest] }).source.sort
     .is_empty()
+}
+
+test "each order can stand in for its twin, but never for the other direction" {
+  (wanted, listed) = (each(Order.all), each(Order.all))
+  source = Source { columns: Map.of_pairs([("id", Column { orders: [listed] })]) }
+  sort = plan(Request { sort: [SortKey { field: "id", order: wanted }] }, source).source.sort
+  if wanted.name.cut('_').0 == listed.name.cut('_').0 {
+    expect sort == [SortKey { field: "id", order: listed }]
+  } else {
+    expect sort.is_empty()
+  }
+}
+
+test "any test but is_missing rules out missing values, in a group too" {
+  test = each(samples.tests_with(:text("a"), [:text("a")]))
+  named = Filter.field("name", test)
+  filter = each(named, Filter.all_of([supported, named]), Filter.any_of([named, unsupported]))
+  source = Source {
+    columns: Map.of_pairs([("name", Column { orders: [:ascending_missing_first] })]),
+  }
+
+  divided = plan(Request { filter, sort: [SortKey { field: "name" }] }, source)
+  expect divided.local.sort.is_empty() == (test is not :is_missing)
+}
+
+test "the largest row limit keeps every record, on either side" {
+  var rng = random.new(1)
+  records = samples.random_records(edit rng, 5)
+  divided =
+    plan(Request { limit: Int.max_value() }, Source { ..store, has_limit: each(false, true) })
+  expect divided.local.run(divided.source.run(records)) == records
 }
 
 test "a source with no limits of its own isn't given one" {
