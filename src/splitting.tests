@@ -67,6 +67,8 @@ test "a condition that the source can't express is loosened, and tested again" {
     == :all_of([on("x", :at_least(a)), on("x", :at_most(b))])
   expect pushed_for(:one_of([b, c, a]), [:equal, :at_least, :at_most])
     == :all_of([on("x", :at_least(a)), on("x", :at_most(c))])
+  expect pushed_for(:one_of([b, b]), [:equal]) == on("x", :equal(b))
+  expect pushed_for(:starts_with("a"), [:less]) == on("x", :less(b))
   expect pushed_for(:contains("a"), [:is_present, :starts_with]) == on("x", :is_present)
   expect pushed_for(:is_missing, [:is_present, :not_equal]) == :everything
 }
