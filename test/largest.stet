@@ -1,0 +1,89 @@
+// Plans the costliest requests that we know of in a built program. The proofs say that planning
+// ends, but not how soon, and a client chooses the filter.
+
+import pushdown {
+  Access, Column, Field, Filter, Limits, Operator, Record, Request, Schema, Source, Test, Value,
+}
+
+// The slowest takes about 0.2 s. This leaves room for a busy machine, but not for a blowup.
+const time_allowed = 10s
+
+const schema = Schema.of_pairs([("x", Field { kind: :text })])
+const access = Access { filterable: Set.of(["x"]), sortable: Set() }
+
+data Case { name: Text, filter: Filter, limits: Limits = Limits {} }
+
+// These are as long as a text may be, and differ only at the end, so they're slow to compare.
+fn long_text(number: Int) -> Text { "a".repeat(995) + number.zero_pad(5) }
+
+fn on_x(test: Test) -> Filter { :field("x", test) }
+
+fn long_list(from: Int, size: Size) -> List<Value> {
+  List.filled_by(size, i => Value.text(long_text(from + i)))
+}
+
+// Each level adds a branch, so that what the branches have in common is worked out anew.
+fn nested(inner: Filter, levels: Size) -> Filter {
+  var filter = inner
+  for level in 0..levels {
+    filter = :any_of([on_x(:equal(:text(long_text(9000 + level)))), filter])
+  }
+
+  filter
+}
+
+fn cases() -> List<Case> {
+  near_misses =
+    List.filled_by(98, i => on_x(:not_contains("a".repeat(200 + i) + "b" + "a".repeat(200))))
+  prefixes = List.filled_by(70, i => on_x(:starts_with(long_text(i))))
+  lists = List.filled_by(70, i => on_x(:one_of(long_list(i, 14))))
+  [
+    Case { name: "nested lists", filter: nested(on_x(:one_of(long_list(0, 985))), 15) },
+    Case { name: "a long exclusion", filter: on_x(:not_one_of(long_list(0, 1000))) },
+    Case { name: "searches", filter: :any_of([on_x(:one_of(long_list(0, 902)))] + near_misses) },
+    Case { name: "prefixes", filter: nested(:all_of(prefixes), 14) },
+    Case { name: "overlapping lists", filter: nested(:all_of(lists), 14) },
+    Case {
+      name: "the greatest depth",
+      filter: nested(on_x(:starts_with("b")), 255),
+      limits: Limits { max_depth: 256, max_nodes: 511 },
+    },
+  ]
+}
+
+// Returns how long planning took.
+fn try_case(case: Case, source: Source) -> Duration {
+  request = Request { filter: case.filter }
+  start = Clock.monotonic()
+  divided = pushdown.plan(request, schema, access, source, case.limits)
+  took = Clock.monotonic() - start
+
+  texts = [long_text(0), long_text(984), long_text(5000), long_text(9000), "b"]
+  records = texts.map(text => Record.of_pairs([("x", :text(text))])) + [Record()]
+  expected = records.filter(record => case.filter.to_predicate().matches(record))
+  if divided.local.run(divided.source.run(records)) != expected { panic("the answer is wrong") }
+  took
+}
+
+fn main() -> u8 {
+  operator_lists: List<List<Operator>> = [
+    [],
+    [:less, :at_least],
+    [:equal, :not_equal],
+    Operator.all,
+  ]
+  for case in cases() {
+    var slowest = 0s
+    for operators in operator_lists {
+      for has_or in [false, true] {
+        source = Source { columns: Map.of_pairs([("x", Column { operators })]), has_or }
+        slowest = max(slowest, try_case(case, source))
+      }
+    }
+
+    Console.print("{case.name}: {slowest}")
+    if slowest > time_allowed { return 1 }
+  }
+
+  0
+}
