@@ -170,11 +170,6 @@ proof fn same_filter_fault(filter: Filter, a: Service, b: Service) {
       } by {
         same_filter_fault(part, a, b)
       }
-
-      prove identical(
-        parts.map(part => filter_fault(part, a.schema, a.access)),
-        parts.map(part => filter_fault(part, b.schema, b.access)),
-      )
     }
     :negation(inner) => same_filter_fault(inner, a, b)
   }

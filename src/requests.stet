@@ -130,14 +130,7 @@ fn check_filter(filter: Filter, schema: Schema, access: Access) fails Refusal {
       field = schema.get(name) else fail :cannot_filter(name)
       if not suits(test, field.kind) { fail :wrong_type(name, field.kind) }
     }
-    :all_of(parts) | :any_of(parts) => {
-      spec faults = parts.map(part => filter_fault(part, schema, access))
-      for at, part in parts {
-        invariant leftmost(faults) == leftmost(faults[at..])
-
-        check_filter(part, schema, access)
-      }
-    }
+    :all_of(parts) | :any_of(parts) => for part in parts { check_filter(part, schema, access) }
     :negation(inner) => check_filter(inner, schema, access)
   }
 }
