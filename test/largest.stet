@@ -76,7 +76,11 @@ fn main() -> u8 {
     var slowest = 0s
     for operators in operator_lists {
       for has_or in [false, true] {
-        source = Source { columns: Map.of_pairs([("x", Column { operators })]), has_or }
+        source = Source {
+          columns: Map.of_pairs([("x", Column { operators: copy operators })]),
+          has_or,
+        }
+
         slowest = max(slowest, try_case(case, source))
       }
     }
