@@ -70,18 +70,28 @@ The source sorts if it supports all of the keys, and otherwise doesn't sort at a
 To stream records, test each with `plan.local.filter.matches(record)`, and apply the local sort and limit yourself.
 
 ## What's proved
-These hold for every call that returns.
+- `plan` and `Stage.run` always end, and never panic unless they run out of stack or memory. The rest of this list is about the calls that don't.
 - The source's filter and the local one together select exactly the records that the request's filter does, with missing values or without.
 - Running the local stage on the source's answer gives the first rows of those records in the requested order, however the source breaks ties. This assumes that the source does its stage correctly, and that no record lacks a required field.
-- The source gets no row limit while filtering or sorting is left.
-- A request is accepted exactly when it's within the limits, its fields exist and are permitted, its tests suit their fields' types, and its row limit isn't negative.
-- A field that a client may not filter by has no effect on which records its filter selects, and one that it may not sort by has no effect on how its sort compares them. A type error never names a field that it may not filter by.
-- The source is only asked for operators, orders, `or`s and limits that it has.
+- The source gets no row limit while filtering or sorting is left, and only one of the stages sorts.
+- A request is accepted exactly when it's within the limits, its fields exist and are permitted, each of its values is of its field's kind, and its row limit isn't negative.
+- A request that's too complex is refused with a limit that it really passes, and that limit's value. Any other refusal is for the first fault, in the order that NOTES.md gives.
+- A field that a client may not filter by has no effect on which records its filter selects, and one that it may not sort by has no effect on how its sort compares them.
+- Whether a request is refused, and which `Refusal` it gets, doesn't depend on whether a forbidden field exists, on its type, or on what the source can do.
+- The source is only asked for the operators and orders that it lists for each field, for no more sort keys than it allows, and for an `or` or a limit only if it has them. It gets no empty list or group.
 - Once negations are moved down to the tests, the source's filter is at least as strong as the request's with each unsupported part taken as true. If it supports the whole filter, no filtering is left. It gets any sort that it supports, and the limit if it has limits and nothing else is left.
+- `Stage.fields` lists exactly the fields that a stage's filter and sort name. A record's other fields have no effect on whether the stage selects it, or on how it compares with others.
+
+The proofs start from a `Request` and end at a `Plan`, or at the rows that its local stage returns. They can't tell whether your `Schema`, `Access` and `Source` are true, or whether your query does what its stage says.
 
 ## What's only tested
-- That the rewrites in the table are found. Any that's used is proved to be safe, but the result isn't always the strongest filter that logic would allow.
-- The small definitions that the proofs share with the code: how two values compare, whether a source lists a given test or sort key, which types a test suits, and how its operands are counted and measured.
-- Reading JSON, `Stage.fields`, that a forbidden field gets the same refusal as an unknown one, and that planning ends promptly. The slowest request that we found within the default limits, a megabyte of nested lists, took 0.13 s.
+- That the rewrites in the table, and others like them, are found, and that a source's order stands in for one that puts missing values elsewhere. Any that's used is proved to be safe, but the result isn't always the strongest filter that logic would allow.
+- That the source is only sent values of its fields' kinds, that neither stage names a forbidden field, and that an accepted request gets the same plan whether a forbidden field exists or not.
+- That records which tie stay in the source's order, and that a value of the wrong kind is sorted apart from the others.
+- The defaults, reading JSON, and the wording of refusals.
+- That the deepest filter allowed fits on the stack, and that planning ends promptly. The slowest requests that we found within the default limits, which hold a megabyte of texts, take up to about 0.3 s. test/largest.stet runs them.
 
-The tests also run random requests and sources against a plain model, in tests/model.tests.
+The tests also run random requests and sources against a plain model, in tests/model.tests. Nothing checks whether the time that a call takes gives away a forbidden field.
+
+## What's checked at run time
+Your own code panics if it makes a `max_depth` outside 1 to 256, a float that isn't finite, or a `Stage` with a negative limit. Each walk of a filter also checks that there's room on the stack.
