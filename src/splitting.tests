@@ -96,6 +96,18 @@ test "without `or`, the source gets the conditions that every branch has" {
   expect split(either, source_with([:equal])) == Split { pushed: x_is_1, remainder: either }
 }
 
+test "without `or`, a shared test is sent even if the branches share a stronger one" {
+  food = on("x", :contains("food"))
+  (cat, dog) = (on("x", :equal(:text("cat food"))), on("x", :equal(:text("dog food"))))
+  pets = Predicate.any_of([:all_of([food, cat]), :all_of([food, dog])])
+  expect split(pets, source_with([:contains])).pushed == food
+
+  light = on("x", :less(:float(10.0)))
+  (up_to_3, up_to_5) = (on("x", :at_most(:float(3.0))), on("x", :at_most(:float(5.0))))
+  parcels = Predicate.any_of([:all_of([light, up_to_3]), :all_of([light, up_to_5])])
+  expect split(parcels, source_with([:less])).pushed == light
+}
+
 test "without `or`, equalities become a list, or else a range" {
   either = Predicate.any_of([x_is_4, :any_of([x_is_1, x_is_4])])
   listed = on("x", :one_of([:int(4), :int(1)]))
