@@ -1,17 +1,21 @@
 // Decides which side filters, sorts and limits.
 
 import ./complexity { Limits, check_complexity, is_within, names_passed_limit }
+import ./conditions { Condition }
 import ./filters { selects }
+import ./implication { satisfies }
 import ./predicates { holds }
 import ./refusals { Refusal }
 import ./requests { Request, check_request, first_fault, is_acceptable }
 import ./schemas { Access, Schema, has_required_fields }
 import ./sorting { SortKey, precedes }
 import ./source_order { source_keys }
-import ./sources { Source, can_filter, can_run, can_sort }
+import ./sources { Source, can_filter, can_run, can_sort, can_test }
 import ./splitting { split }
 import ./stages { Stage }
-import ./support { passes_as_written, passes_supported_parts, supports_whole }
+import ./support {
+  is_demanded_as_written, passes_as_written, passes_supported_parts, supports_whole,
+}
 import ./values { Record }
 
 // Ask the source for `source`, and pass what it returns through `local`. Only `plan` makes one.
@@ -99,6 +103,17 @@ pub fn plan(
       if holds(result.source.filter, record) {
         passes_supported_parts(request.filter.to_predicate(), source, record)
           and passes_as_written(request.filter, true, source, record)
+      }
+    }
+  }
+
+  // Even with no "or", the source drops the records that fail a test which every branch has.
+  claim if succeeds {
+    every condition: Condition, record: Record {
+      if is_demanded_as_written(condition, request.filter, true)
+          and can_test(source, condition.field, condition.test)
+          and holds(result.source.filter, record) {
+        satisfies(record, condition)
       }
     }
   }

@@ -1,6 +1,7 @@
 // How much of a filter a source could run as it stands. The source has to get at least that much.
 // Only claims use these.
 
+import ./conditions { Condition }
 import ./filters { Filter, verdict }
 import ./predicates { Predicate, holds }
 import ./sources { Source, can_test }
@@ -51,5 +52,22 @@ pub spec fn passes_supported_parts(predicate: Predicate, source: Source, record:
     :any_of(parts) => {
       not source.has_or or any part in parts { passes_supported_parts(part, source, record) }
     }
+  }
+}
+
+// Whether the client wrote this condition in each branch of every choice on the way down to it, as
+// `a` is in `(a and b) or (a and c)`. A source needs no "or" to test such a condition.
+pub spec fn is_demanded_as_written(condition: Condition, filter: Filter, wanted: Bool) -> Bool {
+  match filter {
+    :field(name, test) => {
+      condition.field == name
+        and identical(condition.test, if wanted { test } else { test.opposite() })
+    }
+    :all_of(parts) | :any_of(parts) => if is_choice(filter, wanted) {
+      every part in parts { is_demanded_as_written(condition, part, wanted) }
+    } else {
+      any part in parts { is_demanded_as_written(condition, part, wanted) }
+    }
+    :negation(inner) => is_demanded_as_written(condition, inner, not wanted)
   }
 }
