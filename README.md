@@ -79,7 +79,7 @@ To stream records, test each with `plan.local.filter.matches(record)`, and apply
 - A field that a client may not filter by has no effect on which records its filter selects, and one that it may not sort by has no effect on how its sort compares them.
 - Whether a request is refused, and which `Refusal` it gets, doesn't depend on whether a forbidden field exists, on its type, or on what the source can do.
 - The source is only asked for the operators and orders that it lists for each field, for no more sort keys than it allows, and for an `or` or a limit only if it has them. It gets no empty list or group.
-- Once negations are moved down to the tests, the source's filter is at least as strong as the request's with each unsupported part taken as true. If it supports the whole filter, no filtering is left. It gets any sort that it supports, and the limit if it has limits and nothing else is left.
+- Once negations are moved down to the tests, the source's filter is at least as strong as the request's with each unsupported part taken as true. Even with no `or`, it enforces each test that it supports and that's written in every branch. If it supports the whole filter, no filtering is left. It gets any sort that it supports, and the limit if it has limits and nothing else is left.
 - `Stage.fields` lists exactly the fields that a stage's filter and sort name. A record's other fields have no effect on whether the stage selects it, or on how it compares with others.
 
 The proofs start from a `Request` and end at a `Plan`, or at the rows that its local stage returns. They can't tell whether your `Schema`, `Access` and `Source` are true, or whether your query does what its stage says.

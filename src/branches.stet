@@ -1,8 +1,9 @@
 // What the branches of an "or" have in common, for a source that has no "or".
 
 import ./conditions { Condition }
-import ./implication { entails, guesses, implies, satisfies, strongest }
+import ./implication { consequences, guesses, implies, satisfies, strongest }
 import ./predicates { Predicate, holds }
+import ./support { is_demanded }
 import ./values { Record, Value }
 
 pub spec fn follows(condition: Condition, predicate: Predicate) -> Bool {
@@ -11,80 +12,99 @@ pub spec fn follows(condition: Condition, predicate: Predicate) -> Bool {
   }
 }
 
-// Returns conditions that a record meets whichever of the branches it passes.
-pub fn common_conditions(branches: List<Predicate>) -> List<Condition> {
-  claim every condition in result { follows(condition, :any_of(branches)) }
-
-  known = branches.map(branch => necessary_conditions(branch))
-  prove every i in 0..branches.size {
-    every condition in known[i] { follows(condition, branches[i]) }
+// Returns conditions that a record meets whichever of the branches it passes. Weak ones are kept
+// beside strong ones, since they may be all that a source can test.
+pub fn common_conditions(choice: Predicate) -> List<Condition> {
+  claim every condition in result { follows(condition, choice) }
+  claim every condition: Condition {
+    if is_demanded(condition, choice) {
+      any found in result { identical(found, condition) }
+    }
   }
 
-  common = candidates(known).filter(candidate => is_common(candidate, known, branches))
-  strongest(common)
+  common = candidates(choice).filter(candidate => is_implied(candidate, choice))
+  common + strongest(common).flat_map(condition => consequences(condition))
 }
 
-fn is_common(candidate: Condition, known: [List<Condition>], branches: List<Predicate>) -> Bool {
-  proved require known.size == branches.size
-  proved require every i in 0..branches.size {
-    every condition in known[i] { follows(condition, branches[i]) }
-  }
-
-  claim if result { follows(candidate, :any_of(branches)) }
-
-  for at, conditions in known {
-    reason = conditions.first_where(condition => implies(condition, candidate)) else return false
-    prove follows(reason, branches[at]) and entails(reason, candidate)
-  }
-
-  true
-}
-
-fn necessary_conditions(predicate: Predicate) -> List<Condition> {
-  claim every condition in result { follows(condition, predicate) }
+// A true answer is sure. A false one may only mean that no rule applies.
+fn is_implied(candidate: Condition, predicate: Predicate) -> Bool {
+  claim if result { follows(candidate, predicate) }
+  claim if is_demanded(candidate, predicate) { result }
 
   match predicate {
-    :everything | :nothing => []
-    :condition(condition) => [condition]
-    :all_of(parts) => {
-      var found = List<Condition>()
-      for part in parts {
-        more = necessary_conditions(part)
-        found.append(more)
-      }
-
-      found
-    }
-    :any_of(parts) => common_conditions(parts)
+    :everything => false
+    :nothing => true
+    :condition(condition) => implies(condition, candidate)
+    :all_of(parts) => parts.any(part => is_implied(candidate, part))
+    :any_of(parts) => parts.all(part => is_implied(candidate, part))
   }
 }
 
 // There's a fixed number of these for each condition. Combining each of one branch's conditions
 // with each of another's would let a small filter take exponential time.
-fn candidates(known: [List<Condition>]) -> List<Condition> {
-  first = known.first() else return []
-  var found =
-    Set.of(first.map(each => each.field)).keys().filter_map(field => merged_list(field, known))
-  for conditions in known {
-    for condition in conditions {
-      found.push(condition)
-      found.extend(guesses(condition))
+fn candidates(choice: Predicate) -> List<Condition> {
+  claim every condition: Condition {
+    if is_demanded(condition, choice) {
+      any found in result { identical(found, condition) }
     }
   }
 
-  found
+  written = conditions_in(choice)
+  fields = Set.of(written.map(condition => condition.field)).keys()
+  lists = fields.filter_map(field => {
+    Condition { field, test: :one_of(try possible_values(field, choice)) }
+  })
+
+  found = lists + written
+  found + found.flat_map(condition => guesses(condition))
+}
+
+fn conditions_in(predicate: Predicate) -> List<Condition> {
+  claim every condition: Condition {
+    if is_demanded(condition, predicate) {
+      any found in result { identical(found, condition) }
+    }
+  }
+
+  match predicate {
+    :everything | :nothing => []
+    :condition(condition) => [condition]
+    :all_of(parts) | :any_of(parts) => {
+      var written = List<Condition>()
+      for at, part in parts {
+        invariant every condition: Condition {
+          if any done in parts[..at] { is_demanded(condition, done) } {
+            any found in written { identical(found, condition) }
+          }
+        }
+
+        written.append(conditions_in(part))
+      }
+
+      written
+    }
+  }
 }
 
 // If each branch lists the values that a field may have, this lists them all.
-fn merged_list(field: Str, known: [List<Condition>]) -> Condition? {
-  var merged = List<Value>()
-  for conditions in known {
-    lists =
-      conditions.filter_map(each => if each.field == field { listed_values(each) } else { none })
-    for value in try lists.min_by(list => list.size) { merged.push_unique(value) }
-  }
+fn possible_values(field: Str, predicate: Predicate) -> List<Value>? {
+  match predicate {
+    :everything => none
+    :nothing => []
+    :condition(condition) => if condition.field == field { listed_values(condition) } else { none }
+    :all_of(parts) => {
+      lists = parts.filter_map(part => possible_values(field, part))
+      lists.min_by(list => list.size)
+    }
+    :any_of(parts) => {
+      var merged = List<Value>()
+      for part in parts {
+        for value in try possible_values(field, part) { merged.push_unique(value) }
+      }
 
-  Condition { field, test: :one_of(merged) }
+      merged
+    }
+  }
 }
 
 fn listed_values(condition: Condition) -> List<Value>? {

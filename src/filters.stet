@@ -3,7 +3,9 @@
 import ./conditions { Condition, Test, answer }
 import ./predicates { Predicate, conjunction, disjunction, holds }
 import ./sources { Source, can_filter }
-import ./support { passes_as_written, passes_supported_parts, supports_whole }
+import ./support {
+  is_demanded, is_demanded_as_written, passes_as_written, passes_supported_parts, supports_whole,
+}
 import ./values { Record }
 
 pub type Filter = field(Text, Test) | all_of(List<Filter>) | any_of(List<Filter>) | negation(Filter)
@@ -38,6 +40,12 @@ pub fn Filter.to_predicate(self, wanted: Bool = true) -> Predicate {
   claim every source: Source, record: Record {
     if passes_supported_parts(result, source, record) {
       passes_as_written(self, wanted, source, record)
+    }
+  }
+
+  claim every condition: Condition {
+    if is_demanded_as_written(condition, self, wanted) {
+      result is :nothing or is_demanded(condition, result)
     }
   }
 

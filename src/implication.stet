@@ -17,6 +17,7 @@ pub spec fn entails(a: Condition, b: Condition) -> Bool {
 // A true answer is sure. A false one may only mean that no rule here applies.
 pub fn implies(a: Condition, b: Condition) -> Bool {
   claim if result { entails(a, b) }
+  claim if identical(a, b) { result }
 
   a.field == b.field and test_implies(a.test, b.test)
 }
@@ -39,7 +40,7 @@ fn test_implies(a: Test, b: Test) -> Bool {
     :starts_with(prefix) => passes_all_starting(b, prefix)
     :not_starts_with(prefix) => b is :not_equal(:text(text)) and text.starts_with(prefix)
     :not_contains(part) => match b {
-      :not_starts_with(text) | :not_equal(:text(text)) => text == part
+      :not_starts_with(text) | :not_equal(:text(text)) => text.starts_with(part)
       else => false
     }
     :not_equal(_) | :contains(_) | :is_missing | :is_present => false
@@ -135,6 +136,10 @@ fn edges(test: Test) -> List<Value> {
 pub fn strongest(conditions: [Condition]) -> List<Condition> {
   claim every each in result {
     any given in conditions { identical(each, given) }
+  }
+
+  claim every given in conditions {
+    any each in result { entails(each, given) }
   }
 
   var kept = List<Condition>()

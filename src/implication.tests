@@ -36,3 +36,8 @@ test "a prefix's bounds and parts are found to follow from it" {
 
   expect implies(on_x(:starts_with("bb")), on_x(consequence))
 }
+
+test "a text without some part is found to differ from any text that starts with that part" {
+  consequence = each(Test.not_equal(:text("ba")), Test.not_starts_with("ba"))
+  expect implies(on_x(:not_contains("b")), on_x(consequence))
+}

@@ -5,7 +5,7 @@
 
 import ./conditions { Condition, answer }
 import ./sources { Source, can_filter }
-import ./support { passes_supported_parts }
+import ./support { is_demanded, passes_supported_parts }
 import ./values { Record }
 
 pub type Predicate =
@@ -67,6 +67,12 @@ pub fn conjunction(parts: [Predicate]) -> Predicate {
     }
   }
 
+  claim every condition: Condition {
+    if any part in parts { part is :nothing or is_demanded(condition, part) } {
+      result is :nothing or is_demanded(condition, result)
+    }
+  }
+
   if parts.any(part => part is :nothing) { return :nothing }
   kept = parts.filter(part => part is not :everything)
   if kept.is_empty() { :everything } else if kept.size == 1 { kept[0] } else { :all_of(kept) }
@@ -87,6 +93,12 @@ pub fn disjunction(parts: [Predicate]) -> Predicate {
   claim every source: Source, record: Record {
     if source.has_or and passes_supported_parts(result, source, record) {
       any part in parts { passes_supported_parts(part, source, record) }
+    }
+  }
+
+  claim every condition: Condition {
+    if every part in parts { part is :nothing or is_demanded(condition, part) } {
+      result is :nothing or is_demanded(condition, result)
     }
   }
 

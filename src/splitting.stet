@@ -1,12 +1,12 @@
 // Divides a predicate into one that a source can run, and a remainder.
 
-import ./branches { common_conditions, follows, is_sufficient }
+import ./branches { common_conditions, is_sufficient }
 import ./conditions { Condition }
-import ./implication { consequences, entails, strongest }
+import ./implication { consequences, satisfies, strongest }
 import ./predicates { Predicate, conjunction, disjunction, holds }
 import ./rewriting { translate }
-import ./sources { Source, can_filter }
-import ./support { passes_supported_parts }
+import ./sources { Source, can_filter, can_test }
+import ./support { is_demanded, passes_supported_parts }
 import ./values { Record }
 
 // A record has to pass both parts.
@@ -28,8 +28,20 @@ pub spec fn is_split_of(split: Split, whole: Predicate, source: Source) -> Bool 
     }
 }
 
+// With an "or" or without, the source enforces each test that it has and that every branch demands.
+pub spec fn enforces_demands(pushed: Predicate, whole: Predicate, source: Source) -> Bool {
+  every condition: Condition, record: Record {
+    if is_demanded(condition, whole)
+        and can_test(source, condition.field, condition.test)
+        and holds(pushed, record) {
+      satisfies(record, condition)
+    }
+  }
+}
+
 pub fn split(predicate: Predicate, source: Source) -> Split {
   claim is_split_of(result, predicate, source)
+  claim enforces_demands(result.pushed, predicate, source)
 
   match predicate {
     :everything | :nothing => exact(predicate)
@@ -42,24 +54,32 @@ pub fn split(predicate: Predicate, source: Source) -> Split {
 
 fn split_condition(condition: Condition, source: Source) -> Split {
   claim is_split_of(result, :condition(condition), source)
+  claim enforces_demands(result.pushed, :condition(condition), source)
 
   if translate(condition, source) is some(translated) { return exact(translated) }
-  Split { pushed: loosen(condition, source), remainder: :condition(condition) }
+
+  // The source may still be able to test something looser, such as `<=` for `<`.
+  usable = translatable(consequences(condition), source)
+  Split { pushed: translate_all(usable, source), remainder: :condition(condition) }
 }
 
-// Returns what the source can test of a condition that it can't express, such as `<=` for `<`.
-fn loosen(condition: Condition, source: Source) -> Predicate {
+fn translatable(conditions: [Condition], source: Source) -> List<Condition> {
+  conditions.filter(condition => translate(condition, source) is not none)
+}
+
+// The source can test all of these, so it's safe to drop any that a stronger one implies.
+fn translate_all(usable: [Condition], source: Source) -> Predicate {
   claim can_filter(source, result)
   claim every record: Record {
-    if holds(:condition(condition), record) { holds(result, record) }
+    holds(result, record) == every condition in usable { satisfies(record, condition) }
   }
 
-  usable = strongest(consequences(condition).filter(each => translate(each, source) is not none))
-  conjunction(usable.map(each => translate(each, source) else panic("only these were kept")))
+  conjunction(strongest(usable).map(each => translate(each, source) else panic("it's usable")))
 }
 
 fn split_all_of(parts: List<Predicate>, source: Source) -> Split {
   claim is_split_of(result, :all_of(parts), source)
+  claim enforces_demands(result.pushed, :all_of(parts), source)
 
   splits = parts.map(part => split(part, source))
   pushed = splits.map(each => each.pushed)
@@ -84,6 +104,7 @@ fn split_all_of(parts: List<Predicate>, source: Source) -> Split {
 fn split_any_of(parts: List<Predicate>, source: Source) -> Split {
   proved require source.has_or
   claim is_split_of(result, :any_of(parts), source)
+  claim enforces_demands(result.pushed, :any_of(parts), source)
 
   splits = parts.map(part => split(part, source))
   branches = splits.map(each => each.pushed)
@@ -106,30 +127,11 @@ fn split_any_of(parts: List<Predicate>, source: Source) -> Split {
 fn split_without_or(parts: List<Predicate>, source: Source) -> Split {
   proved require not source.has_or
   claim is_split_of(result, :any_of(parts), source)
+  claim enforces_demands(result.pushed, :any_of(parts), source)
 
-  common = common_conditions(parts)
-  splits = common.map(condition => split_condition(condition, source))
-  each_pushed = splits.map(each => each.pushed)
-
-  prove every record: Record {
-    if holds(:any_of(parts), record) {
-      every i in 0..common.size { holds(each_pushed[i], record) }
-    }
-  }
-
-  pushed = conjunction(each_pushed)
-  for at, condition in common {
-    if splits[at].remainder is :everything and is_sufficient(condition, parts) {
-      prove every record: Record {
-        if holds(pushed, record) {
-          holds(each_pushed[at], record) and holds(:any_of(parts), record)
-        }
-      }
-
-      return exact(pushed)
-    }
-  }
-
+  usable = translatable(common_conditions(:any_of(parts)), source)
+  pushed = translate_all(usable, source)
+  if usable.any(condition => is_sufficient(condition, parts)) { return exact(pushed) }
   Split { pushed, remainder: :any_of(parts) }
 }
 

@@ -71,3 +71,13 @@ pub spec fn is_demanded_as_written(condition: Condition, filter: Filter, wanted:
     :negation(inner) => is_demanded_as_written(condition, inner, not wanted)
   }
 }
+
+// The same, for a predicate.
+pub spec fn is_demanded(condition: Condition, predicate: Predicate) -> Bool {
+  match predicate {
+    :everything | :nothing => false
+    :condition(written) => identical(written, condition)
+    :all_of(parts) => any part in parts { is_demanded(condition, part) }
+    :any_of(parts) => parts.size > 0 and every part in parts { is_demanded(condition, part) }
+  }
+}
