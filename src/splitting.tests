@@ -73,6 +73,19 @@ test "a condition that the source can't express is loosened, and tested again" {
   expect pushed_for(:is_missing, [:is_present, :not_equal]) == :everything
 }
 
+test "a prefix becomes a range in any alphabet" {
+  (prefix, end) = each(("Суп", "Сур"), ("ο", "π"), ("タ", "ダ"), ("线", "绀"))
+  expect split(on("x", :starts_with(prefix)), source_with([:at_least, :less]))
+    == exact(:all_of([on("x", :at_least(:text(prefix))), on("x", :less(:text(end)))]))
+}
+
+test "an empty prefix leaves nothing to do" {
+  expect split(on("x", :starts_with("")), source_with([:at_least, :less]))
+    == exact(on("x", :at_least(:text(""))))
+  expect split(on("x", :not_starts_with("")), source_with([:at_least, :less]))
+    == exact(on("x", :less(:text(""))))
+}
+
 // Judges by trying texts. These are enough to tell apart all the tests of "b".
 test "whatever one test of the same text could rule out, the source does rule out" {
   tests = samples.tests_with(:text("b"), [:text("b")])
