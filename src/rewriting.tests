@@ -95,3 +95,11 @@ test "with any two operators, a translation means what the model says of the ori
     }
   }
 }
+
+// The proofs say that a range is right if there is one. Nothing comes after U+10FFFF.
+test "a prefix has a range whatever character it ends with" {
+  for code in 0..0x10_FFFF {
+    last = Char.of(u32(code)) else continue
+    expect range_end("a{last}") is not none
+  }
+}
