@@ -27,6 +27,7 @@
   groups values by their kind.
 - `one_of []` selects nothing, and `not_one_of []` selects the records that have a value. An empty
   `all_of` selects everything, and an empty `any_of` selects nothing.
+- A prefix that ends with U+10FFFF, the last character, doesn't become a range. It's tested locally.
 - A sort key with no order is ascending, with missing values last. Records that tie stay in the
   source's order, so add a unique last key if pages have to be repeatable.
 - A request with no row limit gets every record, and one with a limit of 0 gets none. There's no

@@ -1,7 +1,7 @@
 // What else must be true of a record that passes a condition.
 
 import ./conditions { Condition, Test, answer }
-import ./rewriting { range_end }
+import ./prefixes { range_end }
 import ./values { Record, Value }
 
 pub spec fn satisfies(record: Record, condition: Condition) -> Bool {

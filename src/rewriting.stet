@@ -2,6 +2,7 @@
 
 import ./conditions { Condition, Test, answer }
 import ./predicates { Predicate, conjunction, disjunction, holds }
+import ./prefixes { range_end }
 import ./sources { Source, can_filter, can_test }
 import ./values { Record, Value }
 
@@ -107,6 +108,8 @@ fn synonyms(test: Test) -> List<Test> {
     :greater(:int(n)) if n < Int.max_value() => [:at_least(:int(n + 1))]
     :at_least(:int(n)) if n > Int.min_value() => [:greater(:int(n - 1))]
     :not_one_of([]) => [:is_present]
+    :starts_with("") => [:at_least(:text(""))]
+    :not_starts_with("") => [:less(:text(""))]
     else => []
   }
 }
@@ -131,31 +134,6 @@ fn expansion(field: Str, test: Test) -> Predicate? {
       either(field, :less(:text(prefix)), :at_least(:text(try range_end(prefix))))
     :contains(_) | :not_contains(_) | :is_missing | :is_present => none
   }
-}
-
-// Returns the first text after all of those that start with `prefix`, which is "ac" for "ab". It's
-// none if adding one to the last byte doesn't give valid text.
-pub fn range_end(prefix: Str) -> Text? {
-  claim if result is some(end) {
-    every text: Text { text.starts_with(prefix) == (prefix <= text and text < end) }
-  }
-
-  last = try prefix.bytes.last()
-  end = try concat([prefix.bytes[..prefix.size - 1], [try last.checked_add(1)]]).into_text()
-  prove every text: Text { text.starts_with(prefix) == (prefix <= text and text < end) } by {
-    prefix_is_a_range(text.bytes, prefix.bytes, end.bytes)
-  }
-
-  end
-}
-
-proof fn prefix_is_a_range(text: [u8], prefix: [u8], end: [u8]) {
-  spec last = prefix.size - 1
-
-  require last >= 0, end.size == prefix.size
-  require end[..last] == prefix[..last], end[last] == prefix[last] + 1
-
-  claim prefix.is_prefix_of(text) == (not text.less(prefix) and text.less(end))
 }
 
 fn both(field: Str, take a: Test, take b: Test) -> Predicate {

@@ -73,7 +73,11 @@ test "a prefix becomes a range" {
   range = [Operator.at_least, :less]
   expect translated(:starts_with("a"), range) == both("x", :at_least(a), :less(b))
   expect translated(:starts_with("é"), range) == both("x", :at_least(:text("é")), :less(:text("ê")))
-  expect translated(:starts_with(each("", "a\u{7f}", "¿")), range) is none
+  expect translated(:starts_with("¿"), range) == both("x", :at_least(:text("¿")), :less(:text("À")))
+  expect translated(:starts_with("a\u{7f}"), range)
+    == both("x", :at_least(:text("a\u{7f}")), :less(:text("a\u{80}")))
+  expect translated(:starts_with(""), range) == on("x", :at_least(:text("")))
+  expect translated(:starts_with("a\u{10ffff}"), range) is none
 }
 
 test "an empty list is never sent" {
