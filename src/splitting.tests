@@ -150,6 +150,13 @@ test "without `or`, a test that every branch has is sent, whatever its operator"
   expect split(either, source).pushed == on("x", test)
 }
 
+test "without `or`, the source excludes a value that every branch excludes" {
+  not_1_or_2 = on("x", :not_one_of([:int(1), :int(2)]))
+  other = each(x_is_1, on("x", :not_one_of([:int(2), :int(3)])))
+  expect split(:any_of([other, not_1_or_2]), source_with([:not_equal])).pushed
+    == on("x", :not_equal(:int(2)))
+}
+
 // A `not_one_of` list is left out, as NOTES.md says. Trying all of its values would be slow.
 fn values_in(test: Test) -> List<Value> {
   match test {
