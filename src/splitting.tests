@@ -157,12 +157,11 @@ test "without `or`, the source excludes a value that every branch excludes" {
     == on("x", :not_equal(:int(2)))
 }
 
-// A `not_one_of` list is left out, as NOTES.md says. Trying all of its values would be slow.
 fn values_in(test: Test) -> List<Value> {
   match test {
     :equal(value) | :not_equal(value) | :less(value) => [value]
     :at_most(value) | :greater(value) | :at_least(value) => [value]
-    :one_of(list) => list
+    :one_of(list) | :not_one_of(list) => list
     else => []
   }
 }
