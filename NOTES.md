@@ -7,8 +7,6 @@
 - **How strong is "the strongest supported filter it can"?** Often there is no strongest one: a
   source that only has `!=` could be sent ever longer lists for `price < 5`. We promise that the
   source gets at least every part that it supports, and go further where a short rewrite exists.
-  To keep planning quick, a source with no `or` isn't sent `x != 2` for
-  `x = 1 or x not_one_of [1, 2]`, though it follows.
 
 ## Rules that must always hold
 1. I get exactly the records that my filter selects, whatever the source can do, and even when

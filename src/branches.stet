@@ -40,7 +40,7 @@ fn is_implied(candidate: Condition, predicate: Predicate) -> Bool {
   }
 }
 
-// There's a fixed number of these for each condition. Combining each of one branch's conditions
+// There are only a few of these for each test and value. Combining each of one branch's conditions
 // with each of another's would let a small filter take exponential time.
 fn candidates(choice: Predicate) -> List<Condition> {
   claim every condition: Condition {
@@ -56,7 +56,13 @@ fn candidates(choice: Predicate) -> List<Condition> {
   })
 
   found = lists + written
-  found + found.flat_map(condition => guesses(condition))
+  found + found.flat_map(condition => guesses(condition) + exclusions(condition))
+}
+
+// The other branches may rule out only some of a list's values.
+fn exclusions(condition: Condition) -> List<Condition> {
+  :not_one_of(list) = condition.test else return []
+  list.map(value => Condition { field: condition.field, test: :not_equal(value) })
 }
 
 fn conditions_in(predicate: Predicate) -> List<Condition> {

@@ -40,6 +40,10 @@ fn cases() -> List<Case> {
   [
     Case { name: "nested lists", filter: nested(on_x(:one_of(long_list(0, 985))), 15) },
     Case { name: "a long exclusion", filter: on_x(:not_one_of(long_list(0, 1000))) },
+    Case {
+      name: "shared exclusions",
+      filter: nested(on_x(:not_one_of(long_list(0, 985) + long_list(9000, 1))), 14),
+    },
     Case { name: "searches", filter: :any_of([on_x(:one_of(long_list(0, 902)))] + near_misses) },
     Case { name: "prefixes", filter: nested(:all_of(prefixes), 14) },
     Case { name: "overlapping lists", filter: nested(:all_of(lists), 14) },
