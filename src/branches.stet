@@ -1,7 +1,7 @@
 // What the branches of an "or" have in common, for a source that has no "or".
 
 import ./conditions { Condition }
-import ./implication { consequences, guesses, implies, satisfies, strongest }
+import ./implication { consequences, guesses, implies, satisfies }
 import ./predicates { Predicate, holds }
 import ./support { is_demanded }
 import ./values { Record, Value }
@@ -23,7 +23,7 @@ pub fn common_conditions(choice: Predicate) -> List<Condition> {
   }
 
   common = candidates(choice).filter(candidate => is_implied(candidate, choice))
-  common + strongest(common).flat_map(condition => consequences(condition))
+  common + common.flat_map(condition => consequences(condition))
 }
 
 // A true answer is sure. A false one may only mean that no rule applies.

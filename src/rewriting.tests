@@ -51,6 +51,10 @@ test "rewrites are chained, and the shortest chain wins" {
 
   expect translated(:not_equal(:bool(true)), [:equal, :less, :greater], has_or: true)
     == on("x", :equal(:bool(false)))
+
+  // A chain of three would reach `not_one_of`, and its first rewrite is tried first.
+  expect translated(:one_of([:bool(true)]), [:not_one_of, :at_least, :at_most])
+    == both("x", :at_least(:bool(true)), :at_most(:bool(true)))
 }
 
 test "some rewrites need an `or`" {

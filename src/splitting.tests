@@ -194,3 +194,15 @@ test "without `or`, the source gets the widest bound" {
   expect split(:any_of([below_1, x_is_4]), source).pushed == on("x", :at_most(:int(4)))
   expect split(:any_of([below_1, on("x", :is_missing)]), source).pushed == :everything
 }
+
+test "without `or`, a bound may come from a value that's only excluded" {
+  (one, two) = (Value.float(1.0), Value.float(2.0))
+  first = Predicate.all_of([on("x", :not_equal(one)), on("x", :equal(two))])
+  expect split(:any_of([first, on("x", :at_least(two))]), source_with([:greater])).pushed
+    == on("x", :greater(one))
+}
+
+test "without `or`, a prefix that the branches share is loosened in its turn" {
+  either = Predicate.any_of([on("x", :equal(:text("b"))), on("x", :equal(:text("bz")))])
+  expect split(either, source_with([:less])).pushed == on("x", :less(:text("c")))
+}
