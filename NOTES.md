@@ -3,10 +3,25 @@
 ## Open questions
 - **What does a filter say about a missing value?** SPEC.md only asks that the two stages agree with
   the original. We follow SQL: a comparison with a missing value is unknown, and so is its `not`. So
-  neither `price < 5` nor `not (price < 5)` selects a record that has no price.
+  neither `price < 5` nor `not (price < 5)` selects a record that has no price. Unlike
+  SQL's `NOT IN` with no rows, that goes for `not_one_of []` too.
 - **How strong is "the strongest supported filter it can"?** Often there is no strongest one: a
   source that only has `!=` could be sent ever longer lists for `price < 5`. We promise that the
   source gets at least every part that it supports, and go further where a short rewrite exists.
+  We don't combine tests, so `x >= 1 and x <= 1` isn't sent as `x = 1`. Nor do we make up a value
+  that the client didn't write, beyond the next int or the end of a prefix's range. So
+  `starts_with "ab" or starts_with "ac"` isn't sent as `starts_with "a"`.
+- **Should a time that's finer than a microsecond be refused?** We drop the extra digits without a
+  warning, since Go and .NET clients send them by default. So `less` than `00:00:00.0000005Z` leaves
+  out a record at `00:00:00Z`, and `equal` selects it. Refusing would be exact, but would turn those
+  clients away.
+- **Should a refusal repeat the client's field name?** It does, whole and unescaped, so that the
+  client can see its mistake. No limit covers a name, so a 5 MB one gets a 5 MB message. We could
+  shorten it, or leave it out.
+- **Does anyone need lists of tens of thousands of values?** We assume not. If the source has no
+  `or`, the time to plan an `or` grows with the square of its size. With `max_values` raised, lists
+  of 15,000 ints in all take about 0.5 s, and 60,000 take 11 s. Sorting the lists would avoid that,
+  but needs more code and proof.
 
 ## Rules that must always hold
 1. I get exactly the records that my filter selects, whatever the source can do, and even when
@@ -35,4 +50,4 @@
 - `max_depth` can't be set above 256. A filter in JSON that's deeper than that is refused as it's
   read, with a JSON error.
 - JSON with an unknown or repeated name is refused, and so is a null anywhere but in `limit`.
-- A time in JSON needs a time zone, and its digits after the microseconds are dropped.
+- A time in JSON needs a time zone. A leap second is read as the second after it.

@@ -44,7 +44,7 @@ The store is asked for `price <= 19`, sorted by price, with no limit. The local 
 - **Missing values** work as in SQL. Neither `price < 5` nor its negation selects a record with no price. Each sort key says whether such records go first or last.
 - **Complexity** is limited by `plan`'s last argument. `Limits {}` allows 16 levels, 100 nodes, 1000 values, 1000 bytes in each text, and 8 sort keys.
 
-A `Refusal` prints as a message that's safe to send to the client.
+A `Refusal` prints as a message for the client, which gives away nothing about a forbidden field. It repeats the field's name just as the client wrote it, so escape it before you put it in a page.
 
 ## What the source is given
 | If the request has | And the source has | The source gets | Left to do |
@@ -65,6 +65,8 @@ The source sorts if it supports all of the keys, and otherwise doesn't sort at a
 - **List an operator or an order only if the source gives it this package's meaning.** A collation that ignores case doesn't, and nor does a `!=` that matches missing values. Send values as parameters, and escape the wildcards if you use `LIKE`.
 - **Handle each case of `plan.source.filter`.** It has no negation, and no empty list or group. Groups may be nested, and a long list may become a few conditions for each of its values. If it's `nothing`, you needn't ask the source.
 - **Fetch all of `plan.local.fields()`,** since a field that wasn't fetched looks like a missing value. The package doesn't remove forbidden fields from the records that it returns.
+- **Limit the size of a request's body.** `from_json` reads all of it before `Limits` apply, and they don't cover a field's name.
+- **Raise `max_values` and `max_nodes` with care.** If the source has no `or`, planning time can grow with their square.
 - **Put your own conditions, such as a tenant's id, in the source's query.** If you drop records after a limit, the page will be short.
 
 To stream records, test each with `plan.local.filter.matches(record)`, and apply the local sort and limit yourself.
@@ -79,7 +81,8 @@ To stream records, test each with `plan.local.filter.matches(record)`, and apply
 - A field that a client may not filter by has no effect on which records its filter selects, and one that it may not sort by has no effect on how its sort compares them.
 - Whether a request is refused, and which `Refusal` it gets, doesn't depend on whether a forbidden field exists, on its type, or on what the source can do.
 - The source is only asked for the operators and orders that it lists for each field, for no more sort keys than it allows, and for an `or` or a limit only if it has them. It gets no empty list or group.
-- Once negations are moved down to the tests, the source's filter is at least as strong as the request's with each unsupported part taken as true. Even with no `or`, it enforces each test that it supports and that's written in every branch. If it supports the whole filter, no filtering is left. It gets any sort that it supports, and the limit if it has limits and nothing else is left.
+- Once negations are moved down to the tests, the source's filter is at least as strong as the request's with each unsupported test taken as true. For a source with no `or`, each `or` is taken as true as well, but the source still enforces any supported test that's written in every branch.
+- If the source supports the whole filter, no filtering is left. It gets any sort that it supports, and the limit if it has limits and nothing else is left.
 - `Stage.fields` lists exactly the fields that a stage's filter and sort name. A record's other fields have no effect on whether the stage selects it, or on how it compares with others.
 
 The proofs start from a `Request` and end at a `Plan`, or at the rows that its local stage returns. They can't tell whether your `Schema`, `Access` and `Source` are true, or whether your query does what its stage says.
@@ -89,7 +92,7 @@ The proofs start from a `Request` and end at a `Plan`, or at the rows that its l
 - That the source is only sent values of its fields' kinds, that neither stage names a forbidden field, and that an accepted request gets the same plan whether a forbidden field exists or not.
 - That records which tie stay in the source's order, and that a value of the wrong kind is sorted apart from the others.
 - The defaults, reading JSON, and the wording of refusals.
-- That the deepest filter allowed fits on the stack, and that planning ends promptly. The slowest requests that we found within the default limits, which hold a megabyte of texts, take up to about 0.3 s. test/largest.stet runs them.
+- That the deepest filter allowed fits on the stack, and that planning ends promptly. The slowest requests that we found within the default limits, which hold a megabyte of texts, take about half a second. test/largest.stet runs them.
 
 The tests also run random requests and sources against a plain model, in tests/model.tests. Nothing checks whether the time that a call takes gives away a forbidden field.
 

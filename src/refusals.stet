@@ -1,4 +1,5 @@
-// Why a request was refused. A refusal is safe to show to the client that sent the request.
+// Why a request was refused. A refusal tells the client nothing that's forbidden to it. A field's
+// name in one is the client's own text, and isn't escaped.
 
 import ./values { Kind }
 

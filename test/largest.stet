@@ -5,7 +5,7 @@ import pushdown {
   Access, Column, Field, Filter, Limits, Operator, Record, Request, Schema, Source, Test, Value,
 }
 
-// The slowest takes about 0.2 s. This leaves room for a busy machine, but not for a blowup.
+// The slowest takes about 0.5 s. This leaves room for a busy machine, but not for a blowup.
 const time_allowed = 10s
 
 const schema = Schema.of_pairs([("x", Field { kind: :text })])
