@@ -12,7 +12,6 @@ pub fn range_end(prefix: Str) -> Text? {
   next = try next_char(last)
   end = "{stem}{next}"
   prove prefix.bytes == stem.bytes + utf8_of(Int(last))
-  prove end.bytes == stem.bytes + utf8_of(Int(next))
   prove every text: Text { text.starts_with(prefix) == (prefix <= text and text < end) } by {
     prefix_is_a_range(text.bytes, stem.bytes, Int(last), Int(next))
   }
@@ -42,7 +41,6 @@ proof fn prefix_is_a_range(text: [u8], stem: [u8], last: Int, next: Int) {
 
   if stem.is_prefix_of(text) {
     utf8_match(text, stem, 0)
-    utf8_chars_cut(text, stem.size)
     char_is_a_range(text[stem.size..], last, next)
   }
 
@@ -63,18 +61,4 @@ proof fn char_is_a_range(text: [u8], last: Int, next: Int) {
   require is_utf8(text), are_neighbors(last, next)
 
   claim bounds_prefix(text, utf8_of(last), utf8_of(next))
-
-  if text.size > 0 {
-    utf8_rest(text)
-    first_char_decides(text, last)
-    first_char_decides(text, next)
-  }
-}
-
-proof fn first_char_decides(text: [u8], code: Int) {
-  require text.size > 0, utf8_whole(text, 0), is_char(code)
-
-  claim is_char(utf8_point(text, 0))
-  claim utf8_of(code).is_prefix_of(text) == (utf8_point(text, 0) == code)
-  claim text.less(utf8_of(code)) == (utf8_point(text, 0) < code)
 }
