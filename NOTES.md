@@ -1,27 +1,9 @@
 # Notes
 
 ## Open questions
-- **What does a filter say about a missing value?** SPEC.md only asks that the two stages agree with
-  the original. We follow SQL: a comparison with a missing value is unknown, and so is its `not`. So
-  neither `price < 5` nor `not (price < 5)` selects a record that has no price. Unlike
-  SQL's `NOT IN` with no rows, that goes for `not_one_of []` too.
-- **How strong is "the strongest supported filter it can"?** Often there is no strongest one: a
-  source that only has `!=` could be sent ever longer lists for `price < 5`. We promise that the
-  source gets at least every part that it supports, and go further where a short rewrite exists.
-  We don't combine tests, so `x >= 1 and x <= 1` isn't sent as `x = 1`. Nor do we make up a value
-  that the client didn't write, beyond the next int or the end of a prefix's range. So
-  `starts_with "ab" or starts_with "ac"` isn't sent as `starts_with "a"`.
-- **Should a time that's finer than a microsecond be refused?** We drop the extra digits without a
-  warning, since Go and .NET clients send them by default. So `less` than `00:00:00.0000005Z` leaves
-  out a record at `00:00:00Z`, and `equal` selects it. Refusing would be exact, but would turn those
-  clients away.
 - **Should a refusal repeat the client's field name?** It does, whole and unescaped, so that the
   client can see its mistake. No limit covers a name, so a 5 MB one gets a 5 MB message. We could
   shorten it, or leave it out.
-- **Does anyone need lists of tens of thousands of values?** We assume not. If the source has no
-  `or`, the time to plan an `or` grows with the square of its size. With `max_values` raised, lists
-  of 15,000 ints in all take about 0.5 s, and 60,000 take 11 s. Sorting the lists would avoid that,
-  but needs more code and proof.
 
 ## Rules that must always hold
 1. I get exactly the records that my filter selects, whatever the source can do, and even when
@@ -30,10 +12,14 @@
    while filtering or sorting remains to be done here.
 3. My records come back in the order that I asked for.
 4. Nobody can filter or sort by a field that's forbidden to them, or learn about it by trying.
-5. The source is never asked for something that it can't do, and is given all that it can.
+5. The source is never asked for something that it can't do, and is given the strongest supported
+   filter. That means at least every part that it supports, each supported test that every branch
+   has, and the rewrites that README.md lists. Any other rewrite that's found today has to be kept.
 6. A request with a wrong type, or one that's too complex, is refused, and no other request is.
 
 ## Other rules that a user would notice
+- Missing values follow SQL: a comparison with one is unknown, and so is its `not`. Unlike SQL's
+  `NOT IN` with no rows, that goes for `not_one_of []` too.
 - An int isn't accepted for a float field, or the reverse. Every kind can be ordered, and false comes
   before true.
 - A record's value of the wrong kind is present, but every comparison with it is unknown. A sort
@@ -51,3 +37,10 @@
   read, with a JSON error.
 - JSON with an unknown or repeated name is refused, and so is a null anywhere but in `limit`.
 - A time in JSON needs a time zone. A leap second is read as the second after it.
+- A time is a whole number of microseconds, so in JSON `less` than `00:00:00.0000005Z` leaves out a
+  record at `00:00:00Z`, and `equal` selects it.
+- It's a known limit that tests aren't combined, so `x >= 1 and x <= 1` isn't sent as `x = 1`. Nor is
+  a value made up, beyond the next int or the end of a prefix's range. So
+  `starts_with "ab" or starts_with "ac"` isn't sent as `starts_with "a"`.
+- It's a known limit that lists of tens of thousands of values can be slow to plan, if the source has
+  no `or`. With `max_values` raised, 15,000 ints in all take about 0.5 s, and 60,000 take 11 s.

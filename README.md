@@ -40,7 +40,7 @@ The store is asked for `price <= 19`, sorted by price, with no limit. The local 
 ## Requests
 - A **filter** is a `field` with a test, or an `all_of`, `any_of` or `negation` of other filters.
 - The **tests** are `equal`, `less`, `at_most`, `greater`, `at_least`, `one_of`, `starts_with`, `contains`, `not_equal`, `not_one_of`, `not_starts_with`, `not_contains`, `is_missing` and `is_present`.
-- A **value** is a `bool`, `int`, finite `float`, `text` or `time`, and has to be of its field's kind. Texts compare by their bytes.
+- A **value** is a `bool`, `int`, finite `float`, `text` or `time`, and has to be of its field's kind. Texts compare by their bytes. A time is a whole number of microseconds. Further digits in JSON are dropped, and are never rounded up or refused.
 - **Missing values** work as in SQL. Neither `price < 5` nor its negation selects a record with no price. Each sort key says whether such records go first or last.
 - **Complexity** is limited by `plan`'s last argument. `Limits {}` allows 16 levels, 100 nodes, 1000 values, 1000 bytes in each text, and 8 sort keys.
 

@@ -1,7 +1,7 @@
 // The JSON that clients send. It's written out here, since renaming a case would change it unseen.
 
 import json
-import pushdown { Limits, Order, Request, SortKey, Source, Test, Value }
+import pushdown { Limits, Order, Record, Request, SortKey, Source, Test, Value }
 import random
 import ./samples { access, schema }
 
@@ -46,6 +46,28 @@ test read_value {
 
 expect read_value(`{"float": 2}`) == :float(2.0)
 expect read_value(`{"float": -0.25}`) == :float(-0.25)
+
+fn time_value(time: Str) -> Text { `{"time": "` + time + `"}` }
+
+test "a time's digits after the microsecond are dropped" {
+  (written, kept) = each(
+    ("2020-01-01T00:00:00.9999999Z", Moment.from_seconds(1_577_836_800) + 999_999us),
+    ("1969-12-31T23:59:59.0000019Z", Moment.epoch() - 999_999us),
+    ("1969-12-31T23:59:59.99999999999999999999999999Z", Moment.epoch() - 1us),
+  )
+
+  expect read_value(time_value(written)) == :time(kept)
+}
+
+test "a time that's half a microsecond after a record's is equal to it" {
+  (operator, count) = each(("equal", 1), ("less", 0))
+  value = time_value("2020-01-01T00:00:00.0000005Z")
+  body = with_filter(`{"field": ["added", {"` + operator + `": ` + value + "}]}")
+  record = Record.of_pairs([("added", :time(Moment.from_seconds(1_577_836_800)))])
+
+  divided = pushdown.plan(Request.from_json(body), schema, access, Source { columns: Map() })
+  expect divided.local.run(divided.source.run([record])).size == count
+}
 
 fn read_order(name: Str) -> Order {
   Request.from_json(`{"sort": [{"field": "x", "order": "` + name + `"}]}`).sort[0].order
