@@ -1,0 +1,63 @@
+// What a service logs and sends back when it refuses a request.
+
+import pushdown { Access, Field, Refusal, Request, Schema, SortKey, Source, Test }
+
+const long_name = "k".repeat(70)
+
+const schema =
+  Schema.of_pairs([(long_name, Field { kind: :int }), ("pay\trate", Field { kind: :int })])
+
+const access = Access { filterable: Set.of([long_name]), sortable: Set() }
+const source = Source { columns: Map() }
+
+fn filtering(name: Str, test: Test = :is_present) -> Request {
+  Request { filter: :field(name, test) }
+}
+
+fn sorting(name: Str) -> Request { Request { sort: [SortKey { field: name }] } }
+
+fn refusal_of(request: Request, fields: Schema = schema) -> Refusal {
+  _ = pushdown.plan(request, fields, access, source) catch refusal { return refusal }
+  panic("the request should be refused")
+}
+
+fn message(request: Request, fields: Schema = schema) -> Text { "{refusal_of(request, fields)}" }
+
+test "a name can't end its quotes or its line, and the refusal still holds it" {
+  request = filtering("a\"\r\nb")
+  expect message(request) == `can't filter by "a\"\u000d\u000ab"`
+  expect refusal_of(request) == :cannot_filter("a\"\r\nb")
+}
+
+test "a name can't drive a terminal or reorder text, but keeps its letters and its markup" {
+  expect message(sorting("цена\\\u{1b}\u{85}\u{202e}<b>"))
+    == `can't sort by "цена\\\u001b\u0085\u202e<b>"`
+}
+
+expect message(filtering("")) == `can't filter by ""`
+expect message(filtering("x".repeat(64))) == `can't filter by "` + "x".repeat(64) + `"`
+
+test "a longer name is cut after 64 characters, and the refusal still holds it" {
+  name = "x".repeat(each(65, 5_000_000))
+  printed = message(filtering(name))
+  expect printed.size == 85
+  expect printed == `can't filter by "` + "x".repeat(64) + `..."`
+  expect refusal_of(filtering(name)) == :cannot_filter(name)
+}
+
+test "a name is cut by its characters, before they're escaped" {
+  (char, shown) = each(("я", "я"), ("\n", `\u000a`))
+  expect message(sorting(char.repeat(65))) == `can't sort by "` + shown.repeat(64) + `..."`
+}
+
+test "a field is looked up by its whole name" {
+  expect pushdown.plan(filtering(long_name, :less(:int(5))), schema, access, source) succeeds
+  expect message(filtering(long_name, :equal(:text("5"))))
+    == `the test doesn't suit "` + "k".repeat(64) + `...", whose type is int`
+  expect refusal_of(filtering("k".repeat(71))) == :cannot_filter("k".repeat(71))
+}
+
+test "a forbidden field's name is shown just as an unknown one's is" {
+  fields = each(schema, Schema())
+  expect message(filtering("pay\trate"), fields) == `can't filter by "pay\u0009rate"`
+}
