@@ -1,5 +1,6 @@
 // What a service logs and sends back when it refuses a request.
 
+import json
 import pushdown { Access, Field, Refusal, Request, Schema, SortKey, Source, Test }
 
 const long_name = "k".repeat(70)
@@ -60,4 +61,42 @@ test "a field is looked up by its whole name" {
 test "a forbidden field's name is shown just as an unknown one's is" {
   fields = each(schema, Schema())
   expect message(filtering("pay\trate"), fields) == `can't filter by "pay\u0009rate"`
+}
+
+// Each refusal that has a name, with the words that go before and after it.
+fn refusals_naming(name: Str) -> List<(Refusal, Text, Text)> {
+  [
+    (:cannot_filter(name), "can't filter by ", ""),
+    (:cannot_sort(name), "can't sort by ", ""),
+    (:wrong_type(name, :float), "the test doesn't suit ", ", whose type is float"),
+  ]
+}
+
+// A name's escapes are all JSON's too, so a JSON reader can tell where it ends and what it says.
+test "a shown name reads back as the start of the real one" (runs: List<(Char, u8)>) {
+  chars = runs.flat_map(((char, count)) => List.filled(count, char))
+  start = Text.from_chars(chars.first_items(64))
+  for (refusal, before, after) in refusals_naming(Text.from_chars(chars)) {
+    printed = "{refusal}"
+    expect printed.starts_with(before) and printed.ends_with(after)
+    shown = printed.trim_prefix(before).trim_suffix(after)
+    expect json.try_decode<Text>(shown) == if chars.size > 64 { start + "..." } else { start }
+  }
+}
+
+test "every character is shown as it is, apart from those that have to be escaped" {
+  var changed = List<Int>()
+  for code in 0..=0x10_ffff {
+    char = Char.of(u32(code)) else continue
+    printed = "{Refusal.cannot_sort("{char}")}"
+    if printed == "can't sort by \"{char}\"" { continue }
+
+    changed.push(code)
+    escape = if char is '"' | '\\' { "{char}" } else { "u" + code.hex(4) }
+    expect printed == `can't sort by "\` + escape + `"`
+  }
+
+  ranges = [(0, 0x1f), (0x22, 0x22), (0x5c, 0x5c), (0x7f, 0x9f), (0x2028, 0x202e), (0x2066, 0x2069)]
+  expect changed
+    == ranges.flat_map(((first, last)) => List.filled_by(last - first + 1, i => first + i))
 }
