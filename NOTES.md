@@ -1,9 +1,7 @@
 # Notes
 
 ## Open questions
-- **Should a refusal repeat the client's field name?** It does, whole and unescaped, so that the
-  client can see its mistake. No limit covers a name, so a 5 MB one gets a 5 MB message. We could
-  shorten it, or leave it out.
+None.
 
 ## Rules that must always hold
 1. I get exactly the records that my filter selects, whatever the source can do, and even when
@@ -11,11 +9,14 @@
 2. My page is never short or wrong because the source cut it off early: the source gets no row limit
    while filtering or sorting remains to be done here.
 3. My records come back in the order that I asked for.
-4. Nobody can filter or sort by a field that's forbidden to them, or learn about it by trying.
+4. Nobody can filter or sort by a field that's forbidden to them, or learn about it by trying. It gets
+   exactly the message that it would get if it didn't exist.
 5. The source is never asked for something that it can't do, and is given the strongest supported
    filter. That means at least every part that it supports, each supported test that every branch
    has, and the rewrites that README.md lists. Any other rewrite that's found today has to be kept.
 6. A request with a wrong type, or one that's too complex, is refused, and no other request is.
+7. No client can forge lines in my log, or fill it. Whatever it sends, a printed refusal is one line
+   of at most 500 bytes, with none of the characters that README.md says are written with `\u`.
 
 ## Other rules that a user would notice
 - Missing values follow SQL: a comparison with one is unknown, and so is its `not`. Unlike SQL's

@@ -44,7 +44,14 @@ The store is asked for `price <= 19`, sorted by price, with no limit. The local 
 - **Missing values** work as in SQL. Neither `price < 5` nor its negation selects a record with no price. Each sort key says whether such records go first or last.
 - **Complexity** is limited by `plan`'s last argument. `Limits {}` allows 16 levels, 100 nodes, 1000 values, 1000 bytes in each text, and 8 sort keys.
 
-A `Refusal` prints as a message for the client, which gives away nothing about a forbidden field. It repeats the field's name just as the client wrote it, so escape it before you put it in a page.
+## Refusals
+A `Refusal` prints as one line of at most 500 bytes, for your log or for the client, which gives away nothing about a forbidden field. It shows a field's name in quotes, as in `can't filter by "a\"\u000d\u000ab"`:
+- Only the first 64 characters (code points) are shown. If there were more, `...` follows them, inside the quotes.
+- `"` is written as `\"`, and `\` as `\\`.
+- U+0000 to U+001F, U+007F to U+009F, U+2028 to U+202E and U+2066 to U+2069 are written as `\u` and four lowercase hex digits. They break lines, drive terminals or reorder text.
+- Every other character is left as it is, including `<` and `&`. So **a message still has to be escaped for a web page.**
+
+The `Refusal` itself holds the whole name, just as the client wrote it, for your program to read.
 
 ## What the source is given
 | If the request has | And the source has | The source gets | Left to do |
@@ -80,18 +87,19 @@ To stream records, test each with `plan.local.filter.matches(record)`, and apply
 - A request that's too complex is refused with a limit that it really passes, and that limit's value. Any other refusal is for the first fault, in the order that NOTES.md gives.
 - A field that a client may not filter by has no effect on which records its filter selects, and one that it may not sort by has no effect on how its sort compares them.
 - Whether a request is refused, and which `Refusal` it gets, doesn't depend on whether a forbidden field exists, on its type, or on what the source can do.
+- A printed `Refusal` has at most 500 bytes, and none of the characters that are listed above as written with `\u`, so it's one line.
 - The source is only asked for the operators and orders that it lists for each field, for no more sort keys than it allows, and for an `or` or a limit only if it has them. It gets no empty list or group.
 - Once negations are moved down to the tests, the source's filter is at least as strong as the request's with each unsupported test taken as true. For a source with no `or`, each `or` is taken as true as well, but the source still enforces any supported test that's written in every branch.
 - If the source supports the whole filter, no filtering is left. It gets any sort that it supports, and the limit if it has limits and nothing else is left.
 - `Stage.fields` lists exactly the fields that a stage's filter and sort name. A record's other fields have no effect on whether the stage selects it, or on how it compares with others.
 
-The proofs start from a `Request` and end at a `Plan`, or at the rows that its local stage returns. They can't tell whether your `Schema`, `Access` and `Source` are true, or whether your query does what its stage says.
+The proofs start from a `Request` and end at a `Plan`, the rows that its local stage returns, or a printed `Refusal`. They can't tell whether your `Schema`, `Access` and `Source` are true, or whether your query does what its stage says.
 
 ## What's only tested
 - That the rewrites in the table, and others like them, are found, and that a source's order stands in for one that puts missing values elsewhere. Any that's used is proved to be safe, but the result isn't always the strongest filter that logic would allow.
 - That the source is only sent values of its fields' kinds, that neither stage names a forbidden field, and that an accepted request gets the same plan whether a forbidden field exists or not.
 - That records which tie stay in the source's order, and that a value of the wrong kind is sorted apart from the others.
-- The defaults, reading JSON, and the wording of refusals.
+- The defaults, reading JSON, and the wording of refusals, including where a name is cut and how each character is written.
 - That the deepest filter allowed fits on the stack, and that planning ends promptly. The slowest requests that we found within the default limits, which hold a megabyte of texts, take about half a second. test/largest.stet runs them.
 
 The tests also run random requests and sources against a plain model, in tests/model.tests. Nothing checks whether the time that a call takes gives away a forbidden field.

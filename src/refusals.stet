@@ -1,5 +1,5 @@
 // Why a request was refused. A refusal tells the client nothing that's forbidden to it. A field's
-// name in one is the client's own text, and isn't escaped.
+// name in one is the client's own text, which is only cut and escaped when it's printed.
 
 import ./values { Kind }
 
@@ -22,13 +22,51 @@ pub Refusal is Shown {
     claim result.size <= 500
 
     match self {
-      :cannot_filter(field) => "can't filter by \"{field}\""
-      :cannot_sort(field) => "can't sort by \"{field}\""
-      :wrong_type(field, expected) =>
-        "the test doesn't suit \"{field}\", whose type is {expected.name}"
+      :cannot_filter(field) => "can't filter by {quoted(field)}"
+      :cannot_sort(field) => "can't sort by {quoted(field)}"
+      :wrong_type(field, expected) => {
+        proof printable_ascii_is_plain(expected.name)
+        "the test doesn't suit {quoted(field)}, whose type is {expected.name}"
+      }
       :negative_limit => "the row limit can't be negative"
-      :too_complex(limit, allowed) => "the request is too complex, since {limit.name} is {allowed}"
+      :too_complex(limit, allowed) => {
+        proof printable_ascii_is_plain(limit.name)
+        proof printable_ascii_is_plain(signed_decimal(allowed))
+        "the request is too complex, since {limit.name} is {allowed}"
+      }
     }
+  }
+}
+
+const max_shown_chars = 64
+
+// A field's name as a message shows it. It's cut before it's escaped, so no escape is cut in two.
+fn quoted(name: Str) -> Text {
+  claim is_plain_line(result)
+  claim result.size <= 6 * max_shown_chars + `"..."`.size
+
+  start = name.first_chars(max_shown_chars)
+  var shown = ""
+  for at, char in start.char_list() {
+    invariant is_plain_line(shown) and shown.size <= 6 * at
+
+    shown.add(escaped(char))
+  }
+
+  if start.size < name.size { shown.add("...") }
+  "\"{shown}\""
+}
+
+// `Char.is_unsafe_to_print` won't do here, since it covers more characters than we may change.
+fn escaped(char: Char) -> Text {
+  claim is_plain_line(result)
+  claim result.size <= 6
+
+  match char {
+    '"' | '\\' => "\\{char}"
+    '\u{0}'..='\u{1f}' | '\u{7f}'..='\u{9f}' | '\u{2028}'..='\u{202e}' | '\u{2066}'..='\u{2069}' =>
+      `\u` + Int(char).hex(4)
+    else => "{char}"
   }
 }
 
@@ -37,4 +75,12 @@ spec fn is_plain_line(text: [u8]) -> Bool {
   every code in utf8_chars(text) {
     0x20 <= code < 0x7f or 0xa0 <= code < 0x2028 or 0x202e < code < 0x2066 or 0x2069 < code
   }
+}
+
+proof fn printable_ascii_is_plain(text: [u8]) {
+  require every byte in text { 0x20 <= byte < 0x7f }
+
+  claim is_plain_line(text)
+
+  if text.size > 0 { printable_ascii_is_plain(text[1..]) }
 }
