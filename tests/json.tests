@@ -124,3 +124,14 @@ test "JSON may be as deep as the largest max_depth, and no deeper" {
   expect pushdown.plan(request, schema, access, Source { columns: Map() }, roomy) succeeds
   expect Request.from_json(with_filter(opening + deepest + closing)) fails json.Error { .. }
 }
+
+fn error_from(body: Str) -> json.Error {
+  _ = Request.from_json(body) catch error { return error }
+  panic("the JSON should be refused")
+}
+
+test "a mistake deep in a filter gets a short message, and the error still holds its path" {
+  error = error_from(with_filter(`{"negation": `.repeat(200) + "null" + "}".repeat(200)))
+  expect error.path == "filter" + ".negation".repeat(200)
+  expect "{error}".size <= 500
+}
