@@ -135,3 +135,49 @@ test "a mistake deep in a filter gets a short message, and the error still holds
   expect error.path == "filter" + ".negation".repeat(200)
   expect "{error}".size <= 500
 }
+
+// A filter with each kind of mistake, made with the client's own text wherever that can go.
+fn faulty_filters(text: Str) -> List<Text> {
+  word = json.quote(text)
+  tests = [
+    word,
+    `{` + word + `: 1}`,
+    `{"equal": {` + word + `: 1}}`,
+    `{"equal": {"int": ` + word + "}}",
+    `{"equal": {"time": ` + word + "}}",
+    `{"equal": {"int": ` + "9".repeat(600) + "}}",
+  ]
+
+  [text + "?", word, `{` + word + `: []}`, `{"all_of": [], ` + word + `: []}`]
+    + tests.map(test => `{"field": ["x", ` + test + "]}")
+}
+
+fn expect_short_line(error: json.Error) {
+  printed = "{error}"
+  expect printed.size <= 500
+  expect printed.bytes.all(byte => byte is ' '..='~')
+  expect printed.ends_with("{error.reason}")
+}
+
+const odd_text = "?\"\r\n\u{1b}\u{7f}\u{85}\u{2028}\u{202e}\u{2066}".repeat(40)
+
+test "a mistake at any depth prints as one short line that says what's wrong" {
+  (opening, closing) = each((`{"negation": `, "}"), (`{"any_of":` + "\n[", "]}"))
+  filter = each(faulty_filters(odd_text))
+  for depth in 0..=260 {
+    body = with_filter(opening.repeat(depth) + filter + closing.repeat(depth))
+    expect_short_line(error_from(body))
+  }
+}
+
+test "a mistake outside the filter prints as one short line too" {
+  word = json.quote(odd_text)
+  body = each(
+    `{` + word + `: 1}`,
+    `{"limit": ` + word + "}",
+    `{"sort": [{"field": "x", ` + word + `: 1}]}`,
+    `{"sort": [{"field": "x", "order": ` + word + "}]}",
+  )
+
+  expect_short_line(error_from(body))
+}
