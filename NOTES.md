@@ -16,7 +16,8 @@ None.
    has, and the rewrites that README.md lists. Any other rewrite that's found today has to be kept.
 6. A request with a wrong type, or one that's too complex, is refused, and no other request is.
 7. No client can forge lines in my log, or fill it. Whatever it sends, a printed refusal is one line
-   of at most 500 bytes, with none of the characters that README.md says are written with `\u`.
+   of at most 500 bytes, with none of the characters that README.md says are written with `\u`. That
+   goes for a body that's refused with a JSON error too.
 
 ## Other rules that a user would notice
 - Missing values follow SQL: a comparison with one is unknown, and so is its `not`. Unlike SQL's

@@ -53,6 +53,8 @@ A `Refusal` prints as one line of at most 500 bytes, for your log or for the cli
 
 The `Refusal` itself holds the whole name, just as the client wrote it, for your program to read.
 
+`Request.from_json` refuses a body with a `json.Error`, which also prints as one line of at most 500 bytes. If it would be longer, it shows only the end of the path to the mistake. Its `path` and `public_message()` aren't shortened, and may have the client's own text.
+
 ## What the source is given
 | If the request has | And the source has | The source gets | Left to do |
 |-|-|-|-|
@@ -100,6 +102,7 @@ The proofs start from a `Request` and end at a `Plan`, the rows that its local s
 - That the source is only sent values of its fields' kinds, that neither stage names a forbidden field, and that an accepted request gets the same plan whether a forbidden field exists or not.
 - That records which tie stay in the source's order, and that a value of the wrong kind is sorted apart from the others.
 - The defaults, reading JSON, and the wording of refusals, including where a name is cut and how each character is written.
+- That a JSON error prints as one short line.
 - That the deepest filter allowed fits on the stack, and that planning ends promptly. The slowest requests that we found within the default limits, which hold a megabyte of texts, take about half a second. test/largest.stet runs them.
 
 The tests also run random requests and sources against a plain model, in tests/model.tests. Nothing checks whether the time that a call takes gives away a forbidden field.

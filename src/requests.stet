@@ -13,7 +13,19 @@ pub Request is Json
 
 // An unknown name is refused, or a misspelled "filter" would select every record.
 pub fn Request.from_json(body: [u8]) -> Request fails json.Error {
-  json.decode_strict<Request>(body)
+  json.decode_strict<Request>(body) catch error { fail with_short_message(error) }
+}
+
+// This is the bound that a printed Refusal has too.
+const max_message_bytes = 500
+
+// An error prints none of the client's text, but its path grows with the filter's depth. We keep
+// the end, which is nearest to the mistake, and leave half of the message for the reason.
+fn with_short_message(take error: json.Error) -> json.Error {
+  if "{error}".size <= max_message_bytes { return error }
+
+  path = "..." + error.logged_path().last_bytes(max_message_bytes / 2)
+  error.with_logged_path("{path}")
 }
 
 pub spec fn is_acceptable(

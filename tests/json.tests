@@ -134,6 +134,12 @@ test "a mistake deep in a filter gets a short message, and the error still holds
   error = error_from(with_filter(`{"negation": `.repeat(200) + "null" + "}".repeat(200)))
   expect error.path == "filter" + ".negation".repeat(200)
   expect "{error}".size <= 500
+  expect error.logged_path().starts_with("...") and error.path.ends_with(error.logged_path()[3..])
+}
+
+test "a message that's short enough keeps its whole path" {
+  error = error_from(with_filter(`{"negation": `.repeat(40) + "null" + "}".repeat(40)))
+  expect "{error}" == `"filter` + ".negation".repeat(40) + `": ` + "{error.reason}"
 }
 
 // A filter with each kind of mistake, made with the client's own text wherever that can go.
