@@ -29,11 +29,7 @@ pub Refusal is Shown {
         "the test doesn't suit {quoted(field)}, whose type is {expected.name}"
       }
       :negative_limit => "the row limit can't be negative"
-      :too_complex(limit, allowed) => {
-        proof printable_ascii_is_plain(limit.name)
-        proof printable_ascii_is_plain(signed_decimal(allowed))
-        "the request is too complex, since {limit.name} is {allowed}"
-      }
+      :too_complex(limit, allowed) => "the request is too complex, since {limit.name} is {allowed}"
     }
   }
 }
