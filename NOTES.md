@@ -1,7 +1,12 @@
 # Notes
 
 ## Open questions
-None.
+1. What should paging do with a record whose value for a sort key is of the wrong kind? A request
+   with no `after` returns it. But no position may hold that value, and no comparison selects it, so
+   a paged request can't be sure to. For now, paging needs the sort's fields to be as the schema
+   says. Getting a page fails if such a record is among those that are left to page through, so no
+   position is given out that would be refused. But a comparison with an earlier position can drop
+   the record before that's noticed.
 
 ## Rules that must always hold
 1. I get exactly the records that my filter selects, whatever the source can do, and even when
@@ -10,14 +15,22 @@ None.
    while filtering or sorting remains to be done here.
 3. My records come back in the order that I asked for.
 4. Nobody can filter or sort by a field that's forbidden to them, or learn about it by trying. It gets
-   exactly the message that it would get if it didn't exist.
+   exactly the message that it would get if it didn't exist. Paging tells a client nothing about it
+   either, by a position, an order or a refusal.
 5. The source is never asked for something that it can't do, and is given the strongest supported
    filter. That means at least every part that it supports, each supported test that every branch
    has, and the rewrites that README.md lists. Any other rewrite that's found today has to be kept.
-6. A request with a wrong type, or one that's too complex, is refused, and no other request is.
+6. A request with a wrong type, or one that's too complex, is refused. So is a paged request with one
+   of the four faults that README.md lists. No other request is, and a position that was given out is
+   never refused with the same request, however long its texts are.
 7. No client can forge lines in my log, or fill it. Whatever it sends, a printed refusal is one line
    of at most 500 bytes, with none of the characters that README.md says are written with `\u`. That
    goes for a body that's refused with a JSON error too.
+8. Following the positions from the first page gives me each selected record exactly once, in order,
+   whatever the source can do. Adding or removing records between pages never makes another record be
+   skipped or repeated.
+9. I get a next position exactly when more selected records follow, and it reads back exactly from
+   JSON.
 
 ## Other rules that a user would notice
 - Missing values follow SQL: a comparison with one is unknown, and so is its `not`. Unlike SQL's
@@ -29,15 +42,20 @@ None.
 - `one_of []` selects nothing, and `not_one_of []` selects the records that have a value. An empty
   `all_of` selects everything, and an empty `any_of` selects nothing.
 - A prefix that ends with U+10FFFF, the last character, doesn't become a range. It's tested locally.
-- A sort key with no order is ascending, with missing values last. Records that tie stay in the
-  source's order, so add a unique last key if pages have to be repeatable.
-- A request with no row limit gets every record, and one with a limit of 0 gets none. There's no
-  offset.
+- A sort key with no order is ascending, with missing values last. Unless the request is paged,
+  records that tie stay in the source's order.
+- Unless it's paged, a request with no row limit gets every record, and one with a limit of 0 gets
+  none. There's no offset.
+- A unique field is required, whether or not it's marked as that too.
+- A position has an entry for every key of the full sort, even one that's repeated or that comes
+  after a unique key. It isn't tied to a request, so it's accepted with any sort that it suits.
+- A record whose own sort values change between pages may be skipped or repeated.
 - Only the first fault is reported. Complexity is checked first, then the filter's fields from left
-  to right, then the sort, and then the row limit.
+  to right, then the sort, then the row limit, and then paging.
 - `max_depth` can't be set above 256. A filter in JSON that's deeper than that is refused as it's
   read, with a JSON error.
-- JSON with an unknown or repeated name is refused, and so is a null anywhere but in `limit`.
+- JSON with an unknown or repeated name is refused, and so is a null anywhere but in `limit` or as an
+  entry of a position.
 - A time in JSON needs a time zone. A leap second is read as the second after it.
 - A time is a whole number of microseconds, so in JSON `less` than `00:00:00.0000005Z` leaves out a
   record at `00:00:00Z`, and `equal` selects it.
