@@ -3,13 +3,18 @@
 import ./conditions { Test, answer, operands }
 import ./values { Kind, Record, Value }
 
-// Mark a field as required only if no record lacks it. The package relies on that to sort.
-pub data Field { kind: Kind, is_required: Bool = false }
+// Mark a field as required only if no record lacks it. The package relies on that to sort. Mark it
+// as unique only if it's required and no two records have the same value. Paging relies on that.
+pub data Field { kind: Kind, is_required: Bool = false, is_unique: Bool = false }
+
+pub fn Field.may_be_missing(self) -> Bool { not @is_required and not @is_unique }
 
 pub type Schema = Map<Text, Field>
 
 pub spec fn has_required_fields(record: Record, schema: Schema) -> Bool {
-  every name, field in schema { not field.is_required or record.has(name) }
+  every name, field in schema {
+    not (field.is_required or field.is_unique) or record.has(name)
+  }
 }
 
 // What one client may do. A field that isn't listed is forbidden.

@@ -47,10 +47,17 @@ fn stand_in(key: SortKey, filter: Predicate, schema: Schema, source: Source) -> 
   claim key_alike(result, key, filter, schema)
   claim if can_sort_by(source, key) { result == key }
 
-  if source.supports_key(key) { return key }
-  is_required = schema.get(key.field) is some(field) and field.is_required
-  if not is_required and not needs_value(filter, key.field) { return key }
+  if source.supports_key(key) or not always_has(key.field, filter, schema) { return key }
   SortKey { field: key.field, order: key.order.with_missing_moved() }
+}
+
+// Whether every record that could be in the answer is sure to have a value for the field.
+pub fn always_has(name: Str, filter: Predicate, schema: Schema) -> Bool {
+  claim every record: Record {
+    if result and may_be_returned(record, filter, schema) { record.has(name) }
+  }
+
+  (schema.get(name) is some(field) and not field.may_be_missing()) or needs_value(filter, name)
 }
 
 fn needs_value(predicate: Predicate, field: Str) -> Bool {

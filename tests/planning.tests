@@ -1,6 +1,8 @@
 // Tests the package as its users see it.
 
-import pushdown { Access, Column, Filter, Limits, Order, Plan, Request, SortKey, Source }
+import pushdown {
+  Access, Column, Field, Filter, Limits, Order, Plan, Request, Schema, SortKey, Source,
+}
 import random
 import ./model
 import ./samples { access, random_request, schema }
@@ -51,6 +53,12 @@ test "for a required field, it doesn't matter where the source puts missing valu
   divided = plan(Request { sort: [SortKey { field: "id" }], limit: 5 })
   expect divided.source.sort == [SortKey { field: "id", order: :ascending_missing_first }]
   expect divided.source.limit == 5
+}
+
+test "a unique field is required, without being marked as that" {
+  fields = Schema.of_pairs([("id", Field { kind: :int, is_unique: true })])
+  divided = pushdown.plan(Request { sort: [SortKey { field: "id" }] }, fields, access, store)
+  expect divided.source.sort == [SortKey { field: "id", order: :ascending_missing_first }]
 }
 
 test "nor does it matter if the filter rules out missing values" {
