@@ -25,6 +25,18 @@ pub fn sorted(records: List<Record>, keys: [SortKey]) -> List<Record> {
   if key.order.name.ends_with("first") { missing + present } else { present + missing }
 }
 
+// The first key whose entry differs from the record's value decides.
+pub fn is_after(record: Record, position: [Value?], keys: [SortKey]) -> Bool {
+  for at, key in keys {
+    if position[at] == record.get(key.field) { continue }
+    entry = position[at] else return key.order.name.ends_with("first")
+    value = record.get(key.field) else return key.order.name.ends_with("last")
+    return compare(value, entry) == if key.order.name.starts_with("ascending") { 1 } else { -1 }
+  }
+
+  false
+}
+
 fn judge(filter: Filter, record: Record) -> Int {
   match filter {
     :field(name, test) => judge_test(test, record.get(name))

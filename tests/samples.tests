@@ -71,6 +71,16 @@ pub fn random_sort(edit rng: Rng) -> List<SortKey> {
   })
 }
 
+// A position that suits the keys, but that a client made up.
+pub fn random_position(edit rng: Rng, keys: [SortKey]) -> List<Value?> {
+  keys.map(key => random_entry(edit rng, key.field))
+}
+
+fn random_entry(edit rng: Rng, field: Str) -> Value? {
+  if field == "id" { return :int(rng.below(30) - 1) }
+  if rng.below(4) > 0 { pick(edit rng, values_for(field)) } else { none }
+}
+
 pub fn random_request(edit rng: Rng) -> Request {
   Request {
     filter: random_filter(edit rng, rng.below(4)),

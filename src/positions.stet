@@ -1,0 +1,100 @@
+// A place in a sort, and the filter for the records that come after it.
+
+import ./conditions { Condition, Test }
+import ./predicates { Predicate, conjunction, disjunction, holds }
+import ./schemas { Schema }
+import ./sorting { SortKey }
+import ./source_order { always_has, may_be_returned }
+import ./values { Record, Value }
+
+// It has an entry for each sort key, which is none for a missing value. No record need be there.
+pub type Position = List<Value?>
+
+// Whether a record comes strictly after a position. The first key that tells them apart decides.
+pub spec fn lies_after(record: Record, position: [Value?], keys: [SortKey]) -> Bool {
+  if keys.size == 0 or position.size == 0 { return false }
+  order = keys[0].order
+  found = record.get(keys[0].field)
+  order.puts_before(position[0], found)
+    or (not order.puts_before(found, position[0]) and lies_after(record, position[1..], keys[1..]))
+}
+
+// Whether each of the position's values is of the same kind as the record's, if that has one.
+pub spec fn is_comparable(record: Record, position: [Value?], keys: [SortKey]) -> Bool {
+  position.size == keys.size and every i in 0..keys.size {
+    if position[i] is some(entry) and record.get(keys[i].field) is some(value) {
+      entry.kind() == value.kind()
+    }
+  }
+}
+
+// Of the records that `filter` selects, the result selects those that come after the position.
+//
+// It's `a >= 1 and (a > 1 or b > 2)`, and not the usual `a > 1 or (a = 1 and b > 2)`. That way the
+// bound on the first key stands alone, for a source that has no "or".
+pub fn after(position: [Value?], keys: [SortKey], filter: Predicate, schema: Schema) -> Predicate {
+  proved require position.size == keys.size
+  claim every record: Record {
+    if may_be_returned(record, filter, schema) and is_comparable(record, position, keys) {
+      holds(result, record) == lies_after(record, position, keys)
+    }
+  }
+
+  var later: Predicate = :nothing
+  for at, key in reverse keys {
+    invariant every record: Record {
+      if may_be_returned(record, filter, schema) and is_comparable(record, position, keys) {
+        holds(later, record) == lies_after(record, position[at..], keys[at..])
+      }
+    }
+
+    edge = edge_at(position[at], key, not always_has(key.field, filter, schema))
+    later = if later is :nothing {
+      edge.passed
+    } else {
+      conjunction([edge.reached, disjunction([edge.passed, later])])
+    }
+  }
+
+  later
+}
+
+// By one key, the records that come at or after an entry, and those that come strictly after it.
+data Edge { reached: Predicate, passed: Predicate }
+
+fn edge_at(entry: Value?, key: SortKey, may_be_missing: Bool) -> Edge {
+  claim every record: Record {
+    found = record.get(key.field)
+    is_alike = if found is some(value) {
+      entry is none or (entry is some(other) and other.kind() == value.kind())
+    } else {
+      may_be_missing
+    }
+
+    if is_alike {
+      holds(result.reached, record) == not key.order.puts_before(found, entry)
+        and holds(result.passed, record) == key.order.puts_before(entry, found)
+    }
+  }
+
+  missing: Predicate = if may_be_missing { on(key, :is_missing) } else { :nothing }
+  present: Predicate = if may_be_missing { on(key, :is_present) } else { :everything }
+  value = entry
+    else return if key.order.puts_missing_first {
+      Edge { reached: :everything, passed: present }
+    } else {
+      Edge { reached: missing, passed: :nothing }
+    }
+
+  reached: Test = if key.order.is_descending { :at_most(value) } else { :at_least(value) }
+  passed: Test = if key.order.is_descending { :less(value) } else { :greater(value) }
+  last: Predicate = if key.order.puts_missing_first { :nothing } else { missing }
+  Edge {
+    reached: disjunction([on(key, reached), last]),
+    passed: disjunction([on(key, passed), last]),
+  }
+}
+
+fn on(key: SortKey, take test: Test) -> Predicate {
+  :condition(Condition { field: key.field, test })
+}
