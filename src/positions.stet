@@ -2,7 +2,7 @@
 
 import ./conditions { Condition, Test }
 import ./predicates { Predicate, conjunction, disjunction, holds }
-import ./schemas { Schema }
+import ./schemas { Field, Schema }
 import ./sorting { SortKey }
 import ./source_order { always_has, may_be_returned }
 import ./values { Record, Value }
@@ -17,6 +17,21 @@ pub spec fn lies_after(record: Record, position: [Value?], keys: [SortKey]) -> B
   found = record.get(keys[0].field)
   order.puts_before(position[0], found)
     or (not order.puts_before(found, position[0]) and lies_after(record, position[1..], keys[1..]))
+}
+
+// Whether a field may have this value, or be missing if there's none.
+pub spec fn is_entry_for(entry: Value?, field: Field) -> Bool {
+  if entry is some(value) {
+    value.kind() == field.kind
+  } else {
+    not (field.is_required or field.is_unique)
+  }
+}
+
+pub spec fn suits_sort(position: [Value?], keys: [SortKey], schema: Schema) -> Bool {
+  position.size == keys.size and every i in 0..keys.size {
+    schema.get(keys[i].field) is some(field) and is_entry_for(position[i], field)
+  }
 }
 
 // Whether each of the position's values is of the same kind as the record's, if that has one.

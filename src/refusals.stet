@@ -11,6 +11,9 @@ pub type Refusal =
   | wrong_type(field: Text, expected: Kind)
   | negative_limit
   | too_complex(limit: LimitName, allowed: Size)
+  | cannot_page
+  | paging_needs_limit
+  | wrong_position
 
 // These are the fields of Limits.
 pub type LimitName = max_depth | max_nodes | max_values | max_text_bytes | max_sort_keys
@@ -30,6 +33,9 @@ pub Refusal is Shown {
       }
       :negative_limit => "the row limit can't be negative"
       :too_complex(limit, allowed) => "the request is too complex, since {limit.name} is {allowed}"
+      :cannot_page => "can't page through these records"
+      :paging_needs_limit => "paging needs a row limit of at least 1"
+      :wrong_position => "the position doesn't suit the sort"
     }
   }
 }

@@ -3,13 +3,44 @@
 import json { Json }
 import ./complexity { Limits, check_complexity, is_within, names_passed_limit }
 import ./filters { Filter }
+import ./positions { Position }
 import ./refusals { Refusal }
 import ./schemas { Access, Schema, filterable_kind, has_operands_of, is_sortable, suits }
 import ./sorting { SortKey }
 
-pub data Request { filter: Filter = :all_of([]), sort: List<SortKey> = [], limit: Int? = none }
+// A request is paged if it has `after`. An empty position asks for the first page.
+pub data Request {
+  filter: Filter = :all_of([]),
+  sort: List<SortKey> = [],
+  limit: Int? = none,
+  after: Position? = none,
+}
 
 pub Request is Json
+
+// In JSON, `limit` may be null but `after` may not. A client that sent back the last page's missing
+// position would otherwise get the first page again.
+data WrittenRequest {
+  filter: Filter = :all_of([]),
+  sort: List<SortKey> = [],
+  limit: Int?? = none,
+  after: Position? = none,
+}
+
+pub WrittenRequest is Json { null_is_none = false }
+
+pub Request is StandIn {
+  fn stand_in(self) -> WrittenRequest {
+    var written = WrittenRequest { filter: @filter, sort: @sort, after: @after }
+    if @limit is not none { written.limit = some(@limit) }
+    written
+  }
+
+  fn from_stand_in(take written: WrittenRequest) -> Request? {
+    WrittenRequest { filter, sort, limit, after } = take written
+    Request { filter, sort, limit: limit else none, after }
+  }
+}
 
 // An unknown name is refused, or a misspelled "filter" would select every record.
 pub fn Request.from_json(body: [u8]) -> Request fails json.Error {

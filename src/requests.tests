@@ -113,6 +113,9 @@ test message {
   :wrong_type("age", :int)      => `the test doesn't suit "age", whose type is int`
   :negative_limit               => "the row limit can't be negative"
   :too_complex(:max_nodes, 100) => "the request is too complex, since max_nodes is 100"
+  :cannot_page                  => "can't page through these records"
+  :paging_needs_limit           => "paging needs a row limit of at least 1"
+  :wrong_position               => "the position doesn't suit the sort"
 }
 
 test "a request is read from JSON" {

@@ -9,6 +9,11 @@ pub data Field { kind: Kind, is_required: Bool = false, is_unique: Bool = false 
 
 pub fn Field.may_be_missing(self) -> Bool { not @is_required and not @is_unique }
 
+// Whether a record may have this value for the field, or lack one if it's none.
+pub fn Field.allows(self, found: read Value?) -> Bool {
+  if found is some(value) { value.kind() == @kind } else { @may_be_missing() }
+}
+
 pub type Schema = Map<Text, Field>
 
 pub spec fn has_required_fields(record: Record, schema: Schema) -> Bool {

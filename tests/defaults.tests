@@ -80,5 +80,5 @@ expect Column {}.operators.is_empty() and Column {}.orders.is_empty()
 expect not Field { kind: :int }.is_required
 expect not Field { kind: :int }.is_unique
 expect by_count.order == :ascending_missing_last
-expect Request {} == Request { filter: :all_of([]), sort: [], limit: none }
+expect Request {} == Request { filter: :all_of([]), sort: [], limit: none, after: none }
 expect Stage {} == Stage { filter: :everything, sort: [], limit: none }

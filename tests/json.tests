@@ -85,6 +85,11 @@ expect Request.from_json(with_filter(`{"any_of": []}`)).filter == :any_of([])
 expect Request.from_json(`{"sort": [{"field": "x"}], "limit": null}`)
   == Request { sort: [SortKey { field: "x", order: :ascending_missing_last }] }
 
+expect Request.from_json(`{"after": []}`).after is some([])
+expect Request.from_json(`{"after": [null, {"int": 2}]}`).after is some([none, some(:int(2))])
+expect json.try_decode<List<Request>>(`[{"after": null}]`) is none
+expect json.encode_deep(Request {}) == `{"filter":{"all_of":[]},"sort":[]}`
+
 test "JSON that leaves a client's meaning in doubt is refused" {
   body = each(
     "",
@@ -92,6 +97,9 @@ test "JSON that leaves a client's meaning in doubt is refused" {
     `{} {"limit": 1}`,
     `{"limit": 1.5}`,
     `{"sort": null}`,
+    `{"after": null}`,
+    `{"after": [], "after": []}`,
+    `{"after": [2]}`,
     `{"sort": [{"field": "a", "field": "b"}]}`,
     with_filter("null"),
     with_filter(`{}`),
