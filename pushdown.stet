@@ -9,6 +9,7 @@ import ./src/complexity
 import ./src/conditions
 import ./src/filters
 import ./src/planning
+import ./src/positions
 import ./src/predicates
 import ./src/refusals
 import ./src/requests
@@ -30,6 +31,7 @@ pub type Filter = filters.Filter
 pub type Test = conditions.Test
 pub type SortKey = sorting.SortKey
 pub type Order = sorting.Order
+pub type Position = positions.Position
 
 // What the service allows.
 pub type Schema = schemas.Schema

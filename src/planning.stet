@@ -4,26 +4,28 @@ import ./complexity { Limits, check_complexity, is_within, names_passed_limit }
 import ./conditions { Condition }
 import ./filters { selects }
 import ./implication { satisfies }
-import ./predicates { holds }
+import ./paging { Paging, check_paging, is_paging_for, paging_fault }
+import ./positions { after, has_sort_values, lies_after }
+import ./predicates { Predicate, conjunction, holds }
 import ./refusals { Refusal }
 import ./requests { Request, check_request, first_fault, is_acceptable }
 import ./schemas { Access, Schema, has_required_fields }
 import ./sorting { SortKey, precedes }
-import ./source_order { source_keys }
+import ./source_order { sort_alike, source_keys }
 import ./sources { Source, can_filter, can_run, can_sort, can_test }
-import ./splitting { split }
+import ./splitting { Split, enforces_demands, is_split_of, split }
 import ./stages { Stage }
 import ./support {
   is_demanded_as_written, passes_as_written, passes_supported_parts, supports_whole,
 }
-import ./values { Record }
+import ./values { Record, Value }
 
 // Ask the source for `source`, and pass what it returns through `local`. Only `plan` makes one.
-pub type Plan { pub readonly source: Stage, pub readonly local: Stage }
+pub type Plan { pub readonly source: Stage, pub readonly local: Stage, paging: Paging? = none }
   // The source never cuts off rows that the local stage might have needed.
   claim @source.limit is none or (@local.filter is :everything and @local.sort.is_empty())
 
-// Whether each part of the request is done by one stage or the other.
+// Whether each part of a request that isn't paged is done by one stage or the other.
 pub spec fn carries_out(plan: Plan, request: Request, schema: Schema) -> Bool {
   (every record: Record {
     selects(request.filter, record)
@@ -57,6 +59,42 @@ spec fn makes_full_use(plan: Plan, request: Request, source: Source) -> Bool {
     }
 }
 
+// Whether a paged request has yet to get the record, on this page or a later one.
+pub spec fn is_still_due(record: Record, request: Request, keys: [SortKey]) -> Bool {
+  selects(request.filter, record)
+    and request.after is some(position)
+    and (position.size == 0 or lies_after(record, position, keys))
+}
+
+// Whether each part of a paged request, whose full sort is `keys`, is done by one stage or the
+// other.
+pub spec fn carries_out_paged(
+  plan: Plan,
+  request: Request,
+  keys: [SortKey],
+  schema: Schema,
+) -> Bool {
+  (every record: Record {
+    if has_sort_values(record, keys, schema) {
+      is_still_due(record, request, keys)
+        == (holds(plan.source.filter, record) and holds(plan.local.filter, record))
+    }
+  })
+    and (plan.local.sort == keys
+      or (plan.local.sort.is_empty() and every a: Record, b: Record {
+        if has_sort_values(a, keys, schema)
+            and is_still_due(a, request, keys)
+            and has_sort_values(b, keys, schema)
+            and is_still_due(b, request, keys) {
+          precedes(plan.source.sort, a, b) == precedes(keys, a, b)
+        }
+      }))
+    and plan.local.limit == request.limit
+    and if plan.source.limit is some(rows) {
+      rows == min((request.limit else 0) + 1, Int.max_value())
+    }
+}
+
 // Checks a client's request, and divides it between the source and the caller.
 pub fn plan(
   request: Request,
@@ -68,21 +106,38 @@ pub fn plan(
   claim terminates
   claim never panics except ["deep recursion"]
 
-  claim succeeds == is_acceptable(request, schema, access, limits)
+  claim succeeds
+    == (is_acceptable(request, schema, access, limits)
+      and paging_fault(request, schema, access) is none)
   claim if fails :wrong_type(field, _) { access.filterable.has(field) }
   claim if check_complexity(request.filter, limits) fails refusal { fails refusal }
   claim if succeeds { first_fault(request, schema, access, limits) is none }
   claim if fails refusal {
     if is_within(request.filter, limits) {
-      first_fault(request, schema, access, limits) == refusal
+      (first_fault(request, schema, access, limits) else paging_fault(request, schema, access))
+        == refusal
     } else {
       names_passed_limit(refusal, request.filter, limits)
     }
   }
 
-  claim if succeeds { carries_out(result, request, schema) }
-  claim if succeeds {
-    can_run(source, result.source) and makes_full_use(result, request, source)
+  claim if succeeds { can_run(source, result.source) }
+  claim if succeeds and request.after is none {
+    carries_out(result, request, schema)
+      and makes_full_use(result, request, source)
+      and result.paging is none
+  }
+
+  claim if succeeds and request.after is not none {
+    result.paging is some(paging)
+      and is_paging_for(paging, request, schema, access)
+      and carries_out_paged(result, request, paging.keys, schema)
+      and (not can_sort(source, paging.keys) or result.local.sort.is_empty())
+      and if source.has_limit
+          and result.local.filter is :everything
+          and result.local.sort.is_empty() {
+            result.source.limit is not none
+          }
   }
 
   // The source does all of the sort or none of it, so that ties stay in the source's own order.
@@ -90,11 +145,15 @@ pub fn plan(
     result.source.sort.is_empty() or result.local.sort.is_empty()
   }
 
-  claim if succeeds and supports_whole(request.filter, true, source) {
+  claim if succeeds
+      and request.after is none | some([])
+      and supports_whole(request.filter, true, source) {
     result.local.filter is :everything
   }
 
-  claim if succeeds and can_filter(source, request.filter.to_predicate()) {
+  claim if succeeds
+      and request.after is none | some([])
+      and can_filter(source, request.filter.to_predicate()) {
     result.local.filter is :everything
   }
 
@@ -120,20 +179,49 @@ pub fn plan(
 
   check_request(request, schema, access, limits)
   filter = request.filter.to_predicate()
+  position = request.after else return divide(filter, request.sort, request.limit, schema, source)
+  divide_paged(filter, position, check_paging(request, position, schema, access), schema, source)
+}
+
+fn divide_paged(
+  filter: Predicate,
+  position: [Value?],
+  take paging: Paging,
+  schema: Schema,
+  source: Source,
+) -> Plan {
+  proved require position.size == 0 or position.size == paging.keys.size
+
+  due = if position.is_empty() {
+    filter
+  } else {
+    conjunction([filter, after(position, paging.keys, filter, schema)])
+  }
+
+  // One more row shows whether a page follows. No list is long enough to reach the largest limit.
+  rows = if paging.limit < Int.max_value() { paging.limit + 1 } else { paging.limit }
+  divided = divide(due, paging.keys, rows, schema, source)
+  local = Stage { ..divided.local, limit: paging.limit }
+  Plan { source: divided.source, local, paging }
+}
+
+fn divide(filter: Predicate, sort: [SortKey], limit: Int?, schema: Schema, source: Source) -> Plan {
+  proved require (limit else 0) >= 0
+
   parts = split(filter, source)
   var remote = Stage { filter: parts.pushed }, local = Stage { filter: parts.remainder }
 
   // Filtering keeps the order, so the source can sort even if filtering remains.
-  if source_keys(request.sort, filter, schema, source) is some(keys) {
+  if source_keys(sort, filter, schema, source) is some(keys) {
     remote.sort = keys
   } else {
-    local.sort = request.sort
+    local.sort = sort
   }
 
   if source.has_limit and local.filter is :everything and local.sort.is_empty() {
-    remote.limit = request.limit
+    remote.limit = limit
   } else {
-    local.limit = request.limit
+    local.limit = limit
   }
 
   Plan { source: remote, local }

@@ -2,7 +2,7 @@
 
 import ./conditions { Condition, Test }
 import ./predicates { Predicate, conjunction, disjunction, holds }
-import ./schemas { Field, Schema }
+import ./schemas { Field, Schema, has_required_fields }
 import ./sorting { SortKey }
 import ./source_order { always_has, may_be_returned }
 import ./values { Record, Value }
@@ -31,6 +31,13 @@ pub spec fn is_entry_for(entry: Value?, field: Field) -> Bool {
 pub spec fn suits_sort(position: [Value?], keys: [SortKey], schema: Schema) -> Bool {
   position.size == keys.size and every i in 0..keys.size {
     schema.get(keys[i].field) is some(field) and is_entry_for(position[i], field)
+  }
+}
+
+// Whether a record is as the schema says, as far as paging by these keys relies on that.
+pub spec fn has_sort_values(record: Record, keys: [SortKey], schema: Schema) -> Bool {
+  has_required_fields(record, schema) and every key in keys {
+    schema.get(key.field) is some(field) and is_entry_for(record.get(key.field), field)
   }
 }
 

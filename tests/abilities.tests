@@ -41,6 +41,23 @@ test "a source is only asked for what it has" (seed: u64) {
   }
 }
 
+test "a paged request asks a source only for what it has, and for at most one more row" (
+  seed: u64,
+) {
+  var rng = random.new(seed)
+  for _ in 0..10 {
+    source = samples.random_source(edit rng)
+    request = samples.random_paged_request(edit rng)
+    divided = pushdown.plan(request, samples.paged_schema, access, source)
+    expect_can_run(source, divided.source)
+    if source.has_limit and divided.local.filter is :everything and divided.local.sort.is_empty() {
+      expect divided.source.limit == (request.limit else 0) + 1
+    } else {
+      expect divided.source.limit is none
+    }
+  }
+}
+
 test "the source sorts only if it lists that order for that field" {
   key = SortKey { field: each("count", "weight", "name"), order: each(Order.all) }
   listed = each(Order.all)
@@ -72,6 +89,10 @@ test "a source that has everything is left nothing to do" (seed: u64) {
   divided = pushdown.plan(request, schema, access, source)
   expect divided.local == Stage {}
   expect divided.source.sort == request.sort and divided.source.limit == request.limit
+
+  paged =
+    pushdown.plan(samples.random_paged_request(edit rng), samples.paged_schema, access, source)
+  expect paged.local.filter is :everything and paged.local.sort.is_empty()
 }
 
 test "a source with just one operator gets that test as it was written" {

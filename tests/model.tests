@@ -14,6 +14,24 @@ pub fn answer(request: Request, records: List<Record>) -> List<Record> {
   ordered.first_items(request.limit else ordered.size)
 }
 
+// The full sort, where "id" is the only unique field.
+pub fn full_sort(sort: List<SortKey>) -> List<SortKey> {
+  if sort.any(key => key.field == "id") { return sort }
+  if sort.last() is some(key) and key.order.name.starts_with("descending") {
+    return sort + [SortKey { field: "id", order: :descending_missing_last }]
+  }
+
+  sort + [SortKey { field: "id" }]
+}
+
+// What a paged request gets on this page and all of the later ones.
+pub fn still_due(request: Request, records: List<Record>) -> List<Record> {
+  keys = full_sort(request.sort)
+  position = request.after else panic("the request is paged")
+  answer(Request { filter: request.filter, sort: keys }, records)
+    .filter(record => position.is_empty() or is_after(record, position, keys))
+}
+
 // Sorts by one key at a time, from the last to the first, so that ties keep their order.
 pub fn sorted(records: List<Record>, keys: [SortKey]) -> List<Record> {
   key = keys.first() else return records

@@ -120,6 +120,17 @@ test "the two stages give the model's answer" (seed: u64) {
   }
 }
 
+test "the two stages give the model's page" (seed: u64) {
+  var rng = random.new(seed)
+  records = samples.random_records(edit rng, 30)
+  for _ in 0..10 {
+    request = samples.random_paged_request(edit rng)
+    divided = pushdown.plan(request, samples.paged_schema, access, samples.random_source(edit rng))
+    expect divided.local.run(divided.source.run(records))
+      == model.still_due(request, records).first_items(request.limit else 0)
+  }
+}
+
 test "the local stage needs only the fields that it names" (seed: u64) {
   var rng = random.new(seed)
   records = samples.random_records(edit rng, 40)

@@ -5,6 +5,7 @@ import pushdown {
   Value,
 }
 import random { Rng }
+import ./model
 
 pub const schema = Schema.of_pairs([
   ("id", Field { kind: :int, is_required: true }),
@@ -14,6 +15,10 @@ pub const schema = Schema.of_pairs([
   ("is_new", Field { kind: :bool }),
   ("added", Field { kind: :time }),
 ])
+
+// The same fields, for paged requests.
+pub const paged_schema =
+  Schema.of_pairs(schema.map((name, field) => (name, Field { ..field, is_unique: name == "id" })))
 
 pub const access = Access { filterable: Set.of(schema.keys()), sortable: Set.of(schema.keys()) }
 
@@ -87,6 +92,16 @@ pub fn random_request(edit rng: Rng) -> Request {
     sort: random_sort(edit rng),
     limit: if rng.below(3) > 0 { rng.below(12) } else { none },
   }
+}
+
+// It's for the first page, or for one after a position that the client made up.
+pub fn random_paged_request(edit rng: Rng) -> Request {
+  var request = Request { ..random_request(edit rng), limit: 1 + rng.below(8), after: [] }
+  if rng.below(4) > 0 {
+    request.after = random_position(edit rng, model.full_sort(request.sort))
+  }
+
+  request
 }
 
 // Sources range from one that can do nothing to one that can do everything.
