@@ -8,6 +8,7 @@ must only panic explicitly
 import ./src/complexity
 import ./src/conditions
 import ./src/filters
+import ./src/paging
 import ./src/planning
 import ./src/positions
 import ./src/predicates
@@ -47,6 +48,8 @@ pub type Operator = conditions.Operator
 
 // The outcome.
 pub type Plan = planning.Plan
+pub type Page = paging.Page
+pub type SchemaMismatch = paging.SchemaMismatch
 pub type Stage = stages.Stage
 pub type Predicate = predicates.Predicate
 pub type Condition = conditions.Condition
@@ -54,7 +57,7 @@ pub type Refusal = refusals.Refusal
 pub type LimitName = refusals.LimitName
 
 // Checks a client's request, and divides it into two stages. Ask the source for the plan's `source`
-// stage, and pass the records that it returns to the `run` method of its `local` stage.
+// stage, and pass the records that it returns to the plan's `page` method.
 pub fn plan(
   request: Request,
   schema: Schema,

@@ -1,12 +1,13 @@
-// The further checks that a paged request has to pass.
+// The further checks that a paged request has to pass, and the page that it gets.
 
 import ./full_sort { full_sort, is_full_sort }
-import ./positions { suits_sort }
+import ./positions { Position, is_entry_for, is_position_of, suits_sort }
 import ./refusals { Refusal }
 import ./requests { Request }
 import ./schemas { Access, Field, Schema }
 import ./sorting { SortKey }
-import ./values { Value }
+import ./stages { first_rows }
+import ./values { Record, Value }
 
 // A request's full sort, with the field of each key, and its row limit.
 pub data Paging { keys: List<SortKey>, fields: List<Field>, limit: Int }
@@ -70,4 +71,50 @@ pub fn check_paging(request: Request, position: [Value?], schema: Schema, access
   }
 
   Paging { keys, fields, limit }
+}
+
+// There's a next position exactly when more records follow. The client sends it back as `after`.
+pub data Page { records: List<Record>, next: Position? = none }
+
+// A record's value for a sort key is of the wrong kind, or it's required and wasn't fetched. That's
+// the service's fault, and not the client's.
+pub data SchemaMismatch { field: Text }
+
+pub SchemaMismatch is Shown {
+  fn text(self) -> Text {
+    "a record's value for \"{@field}\" isn't what the schema says"
+  }
+}
+
+// Whether this is the page for a request that has yet to get `due`, which are in order.
+pub spec fn is_page_of(page: Page, due: [Record], keys: [SortKey], limit: Int) -> Bool {
+  identical(page.records, first_rows(due, limit))
+    and if 1 <= limit < due.size {
+      page.next is some(next) and is_position_of(next, due[limit - 1], keys)
+    } else {
+      page.next is none
+    }
+}
+
+pub spec fn has_position(record: Record, paging: Paging) -> Bool {
+  every i in 0..paging.keys.size {
+    is_entry_for(record.get(paging.keys[i].field), paging.fields[i])
+  }
+}
+
+pub fn Paging.cut_page(self, take due: List<Record>) -> Page fails SchemaMismatch {
+  claim succeeds == every record in old due { has_position(record, self) }
+  claim if succeeds { is_page_of(result, old due, @keys, @limit) }
+
+  // Such a record's own position would be refused, and any other position could skip it unseen.
+  for record in due {
+    for at, key in @keys {
+      if not @fields[at].allows(record.get(key.field)) { fail SchemaMismatch { field: key.field } }
+    }
+  }
+
+  if due.size <= @limit { return Page { records: due } }
+  due.truncate(@limit)
+  next: Position = @keys.map(key => due[@limit - 1].get(key.field))
+  Page { records: due, next }
 }

@@ -4,7 +4,7 @@ import ./complexity { Limits, check_complexity, is_within, names_passed_limit }
 import ./conditions { Condition }
 import ./filters { selects }
 import ./implication { satisfies }
-import ./paging { Paging, check_paging, is_paging_for, paging_fault }
+import ./paging { Page, Paging, SchemaMismatch, check_paging, is_paging_for, paging_fault }
 import ./positions { after, has_sort_values, lies_after }
 import ./predicates { Predicate, conjunction, holds }
 import ./refusals { Refusal }
@@ -20,10 +20,21 @@ import ./support {
 }
 import ./values { Record, Value }
 
-// Ask the source for `source`, and pass what it returns through `local`. Only `plan` makes one.
+// Ask the source for `source`, and pass what it returns to `page`, or through `local` if you don't
+// need the next position. Only `plan` makes one.
 pub type Plan { pub readonly source: Stage, pub readonly local: Stage, paging: Paging? = none }
   // The source never cuts off rows that the local stage might have needed.
   claim @source.limit is none or (@local.filter is :everything and @local.sort.is_empty())
+
+// Runs the local stage on what the source returned. A request that isn't paged has no next
+// position.
+pub fn Plan.page(self, take fetched: List<Record>) -> Page fails SchemaMismatch {
+  claim terminates
+  claim never panics except ["deep recursion"]
+
+  paging = @paging else return Page { records: @local.run(fetched) }
+  paging.cut_page(Stage { ..@local, limit: none }.run(fetched))
+}
 
 // Whether each part of a request that isn't paged is done by one stage or the other.
 pub spec fn carries_out(plan: Plan, request: Request, schema: Schema) -> Bool {
@@ -201,7 +212,8 @@ fn divide_paged(
   // One more row shows whether a page follows. No list is long enough to reach the largest limit.
   rows = if paging.limit < Int.max_value() { paging.limit + 1 } else { paging.limit }
   divided = divide(due, paging.keys, rows, schema, source)
-  local = Stage { ..divided.local, limit: paging.limit }
+  position_fields = paging.keys.map(key => key.field)
+  local = Stage { ..divided.local, limit: paging.limit, position_fields }
   Plan { source: divided.source, local, paging }
 }
 

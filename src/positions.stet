@@ -10,6 +10,11 @@ import ./values { Record, Value }
 // It has an entry for each sort key, which is none for a missing value. No record need be there.
 pub type Position = List<Value?>
 
+pub spec fn is_position_of(position: [Value?], record: Record, keys: [SortKey]) -> Bool {
+  position.size == keys.size
+    and every i in 0..keys.size { identical(position[i], record.get(keys[i].field)) }
+}
+
 // Whether a record comes strictly after a position. The first key that tells them apart decides.
 pub spec fn lies_after(record: Record, position: [Value?], keys: [SortKey]) -> Bool {
   if keys.size == 0 or position.size == 0 { return false }

@@ -4,8 +4,13 @@ import ./predicates { Predicate, add_field_names, holds, mentions }
 import ./sorting { SortKey, is_in_order, sort_records }
 import ./values { Record }
 
-pub data Stage { filter: Predicate = :everything, sort: List<SortKey> = [], limit: Int? = none }
-  where (limit else 0) >= 0
+pub data Stage {
+  filter: Predicate = :everything,
+  sort: List<SortKey> = [],
+  limit: Int? = none,
+  // A paged request's local stage needs these, even with no sort.
+  position_fields: List<Text> = [],
+} where (limit else 0) >= 0
 
 pub spec fn first_rows(records: [Record], limit: Int?) -> [Record] {
   if limit is some(count) and 0 <= count < records.size { records[..count] } else { records }
@@ -43,7 +48,10 @@ pub fn Stage.run(self, take records: List<Record>) -> List<Record> {
 // them, since a field that wasn't fetched looks like a missing value.
 pub fn Stage.fields(self) -> List<Text> {
   claim every name: Text {
-    result.has(name) == (mentions(@filter, name) or any key in @sort { key.field == name })
+    result.has(name)
+      == (mentions(@filter, name)
+        or @position_fields.has(name)
+        or any key in @sort { key.field == name })
   }
 
   var names = Set<Text>()
@@ -56,5 +64,6 @@ pub fn Stage.fields(self) -> List<Text> {
     names.add(key.field)
   }
 
+  names.extend(@position_fields)
   names.keys()
 }

@@ -1,11 +1,16 @@
 // The values that a record can hold, and how they compare.
 
+import json { Json }
+
 pub type Kind = bool | int | float | text | time
 
 // NaN has no place in an order, and sources disagree about it and the infinities.
 pub type Finite = F64 where it.is_finite()
 
 pub type Value = bool(Bool) | int(Int) | float(Finite) | text(Text) | time(Moment)
+
+// This lets a service write a position.
+pub Value is Json
 
 // A value is missing if the record has no entry for its field.
 pub type Record = Map<Text, Value>

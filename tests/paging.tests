@@ -1,0 +1,231 @@
+// Pages through a few records, as a service and its client would.
+
+import json
+import pushdown {
+  Access, Column, Field, Filter, Kind, Limits, Operator, Order, Page, Plan, Position, Record,
+  Request, Schema, SchemaMismatch, SortKey, Source, Value,
+}
+
+const unique = Field { kind: :int, is_unique: true }
+const schema = Schema.of_pairs([("id", unique), ("price", Field { kind: :int })])
+const access = Access { filterable: Set.of(["id", "price"]), sortable: Set.of(["id", "price"]) }
+
+fn item(id: Int, price: Int?) -> Record {
+  var record = Record.of_pairs([("id", :int(id))])
+  if price is some(amount) { record["price"] = :int(amount) }
+  record
+}
+
+const items: List<Record> = [
+  item(1, 10),
+  item(2, none),
+  item(3, 5),
+  item(4, 10),
+  item(5, none),
+  item(6, 10),
+  item(7, 20),
+]
+
+fn source_with(column: Column, has_or: Bool) -> Source {
+  columns = Map.of(schema.keys(), name => (name, column))
+  Source { columns, has_or, has_limit: true, max_sort_keys: 2 }
+}
+
+const able = source_with(Column { operators: Operator.all, orders: Order.all }, true)
+const unable = Source { columns: Map() }
+
+const by_price = Request { sort: [SortKey { field: "price" }], limit: 3, after: [] }
+
+fn at(entries: [Int?]) -> Position { entries.map(entry => entry.map(n => Value.int(n))) }
+fn plan(request: Request, source: Source) -> Plan { pushdown.plan(request, schema, access, source) }
+
+// The source returns just the fields that it's told to.
+fn serve(divided: Plan, stored: List<Record>) -> Page {
+  var fetched = divided.source.run(stored)
+  for edit record in fetched { record.retain((name, _) => divided.local.fields().has(name)) }
+  divided.page(fetched)
+}
+
+fn bare(entry: Value?) -> Text {
+  value = entry else return "null"
+  if value is :int(n) { "{n}" } else { "{value}" }
+}
+
+fn ids(records: [Record]) -> Text { records.map(record => bare(record["id"])).join(" ") }
+
+fn shown(page: Page) -> Text {
+  next = page.next else return ids(page.records)
+  "{ids(page.records)} [{next.map(entry => bare(entry)).join(", ")}]"
+}
+
+// Follows the positions to the last page, and passes each through JSON.
+fn follow(
+  take request: Request,
+  stored: List<Record>,
+  plan_for: fn(Request) -> Plan,
+) -> List<Page> {
+  var pages = List<Page>()
+  loop {
+    page = serve(plan_for(request), stored)
+    pages.push(page)
+    next = page.next else return pages
+    request.after = Request.from_json(`{"after": ` + json.encode(next) + "}").after
+    expect request.after == next and pages.size < stored.size
+  }
+}
+
+// Each of these sources gives the same pages, in whatever order it keeps the records.
+fn pages_of(request: Request, stored: List<Record> = items) -> List<Text> {
+  source = each(able, unable)
+  kept = each(stored, stored.reversed(), stored[3..] + stored[..3])
+  follow(request, kept, asked => plan(asked, source)).map(page => shown(page))
+}
+
+test "ties and missing values are paged through" {
+  expect pages_of(by_price) == ["3 1 4 [10, 4]", "6 7 2 [null, 2]", "5"]
+}
+
+expect json.encode(at([none, 2])) == `[null,{"int":2}]`
+
+const dearest_first = SortKey { field: "price", order: :descending_missing_first }
+
+test "the added key descends with the client's last one" {
+  expect pages_of(Request { sort: [dearest_first], limit: 2, after: [] })
+    == ["5 2 [null, 2]", "7 6 [10, 6]", "4 1 [10, 1]", "3"]
+}
+
+test "nothing is added to a sort that has a unique key" {
+  expect pages_of(Request { sort: [dearest_first, SortKey { field: "id" }], limit: 2, after: [] })
+    == ["2 5 [null, 5]", "7 1 [10, 1]", "4 6 [10, 6]", "3"]
+}
+
+test "there's a next position if even one record follows" {
+  expect pages_of(Request { limit: 6, after: [] }) == ["1 2 3 4 5 6 [6]", "7"]
+}
+
+test "a page that has the last record has no next position, even if it's full" {
+  expect pages_of(Request { limit: each(7, Int.max_value()), after: [] }) == ["1 2 3 4 5 6 7"]
+}
+
+test "the page after the last record is empty" {
+  expect pages_of(Request { limit: 6, after: at([7]) }) == [""]
+}
+
+test "records may come and go between pages, even the one at the position" {
+  changed = items[..2] + items[4..] + [item(8, 10), item(9, 1)]
+  expect pages_of(Request { ..by_price, after: at([10, 4]) }, changed) == ["6 8 7 [20, 7]", "2 5"]
+}
+
+test "a request with no `after` has no next position, and its ties stay in the source's order" {
+  divided = plan(Request { ..by_price, after: none }, each(able, unable))
+  expect shown(divided.page(divided.source.run(items.reversed()))) == "3 6 4"
+}
+
+const comparing = Column {
+  operators: [:equal, :greater, :at_least],
+  orders: [:ascending_missing_last],
+}
+
+test "a source needs no test for missing values if the filter rules them out" {
+  has_or = each(true, false)
+  filter = Filter.field("price", :greater(:int(0)))
+  request = Request { ..by_price, filter, limit: 1, after: at([10, 4]) }
+  divided = plan(request, source_with(comparing, has_or))
+  expect shown(serve(divided, items)) == "6 [10, 6]"
+  if has_or {
+    expect divided.local.filter is :everything and divided.local.sort.is_empty()
+    expect divided.source.limit == 2
+  } else {
+    expect divided.source.limit is none and ids(divided.source.run(items)) == "1 4 6 7"
+  }
+}
+
+test "a source needs no `or` to page by a unique key alone" {
+  divided = plan(Request { limit: 2, after: at([4]) }, source_with(comparing, false))
+  expect "{divided.source.filter}" == "id greater(int(4))"
+  expect divided.source.sort == [SortKey { field: "id" }] and divided.source.limit == 3
+  expect shown(serve(divided, items)) == "5 6 [6]"
+}
+
+fn message(request: Request, fields: Schema = schema, allowed: Access = access) -> Text {
+  _ = pushdown.plan(request, fields, allowed, able) catch refusal { return "{refusal}" }
+  "accepted"
+}
+
+test "a client can't page by a field that it may only sort by" {
+  var fields = schema, allowed = access
+  fields["cost"] = Field { kind: :int }
+  allowed.sortable.add("cost")
+  request = Request { sort: [SortKey { field: "cost" }], limit: 3 }
+  expect message(request, fields, allowed) == "accepted"
+  expect message(Request { ..request, after: [] }, fields, allowed) == `can't filter by "cost"`
+}
+
+test "a forbidden unique field is like one that doesn't exist" {
+  fields = each(schema, Schema.of_pairs([("price", Field { kind: :int })]))
+  no_id = Access { filterable: Set.of(["price"]), sortable: Set.of(["price"]) }
+  expect message(by_price, fields, no_id) == "can't page through these records"
+}
+
+test "a forbidden unique field is passed over for the next by name" {
+  var fields = schema
+  for name in ["sku", "a", "code"] { fields[name] = unique }
+  names = Set.of(fields.keys().filter(name => name != "a"))
+  divided = pushdown.plan(by_price, fields, Access { filterable: names, sortable: names }, unable)
+  expect divided.local.sort.map(key => key.field) == ["price", "code"]
+}
+
+test "a position has to suit the full sort" {
+  after: Position = each(at([10]), at([10, 4, 1]), [:text("10"), :int(4)], at([10, none]))
+  expect message(Request { ..by_price, after }) == "the position doesn't suit the sort"
+}
+
+test "the row limit is checked before the position" {
+  request = Request { ..by_price, after: at([10]) }
+  expect message(Request { ..request, limit: 0 }) == "paging needs a row limit of at least 1"
+  expect message(Request { ..request, limit: none }) == "paging needs a row limit of at least 1"
+  expect message(Request { ..request, limit: -1 }) == "the row limit can't be negative"
+}
+
+fn time(micros: Int) -> Value {
+  :time(Moment.checked_from_micros(micros) else panic("it's in range"))
+}
+
+test "a position comes back from JSON exactly, and doesn't count toward the limits" {
+  rising: List<Value> = each(
+    ["a", "b", "c"].map(last => Value.text("x".repeat(4999) + last)),
+    [time(1_700_000_000_000_000), time(1_700_000_000_000_001), time(1_700_000_000_000_002)],
+    [time(-(1 << 59)), time((1 << 59) - 1), time(1 << 59)],
+    [:float(0.3), :float(0.30000000000000004), :float(1e300)],
+    [:int(Int.min_value()), :int(Int.max_value() - 1), :int(Int.max_value())],
+  )
+
+  fields = Schema.of_pairs([("id", unique), ("price", Field { kind: rising[0].kind() })])
+  stored = List.filled_by(3, i => Record.of_pairs([("id", :int(3 - i)), ("price", rising[i])]))
+  tight = Limits { max_depth: 1, max_nodes: 1, max_values: 0, max_text_bytes: 0, max_sort_keys: 1 }
+  (source, limits) = (each(able, unable), each(Limits {}, tight))
+  pages = follow(Request { ..by_price, limit: 1 }, stored, asked => {
+    pushdown.plan(asked, fields, access, source, limits)
+  })
+
+  expect pages.map(page => ids(page.records)) == ["3", "2", "1"]
+}
+
+test "a selected record that can't have a position is reported, wherever it's sorted" {
+  stray = Record.of_pairs([("id", :int(8)), ("price", each(Value.bool(true), Value.text("?")))])
+  expect plan(by_price, unable).page(items + [stray]) fails SchemaMismatch { field: "price" }
+
+  priced = Request { ..by_price, filter: :field("price", :greater(:int(0))) }
+  expect shown(plan(priced, unable).page(items + [stray])) == "3 1 4 [10, 4]"
+  expect plan(Request { ..by_price, after: none }, unable).page(items + [stray]) succeeds
+}
+
+test "so is a unique field that wasn't fetched" {
+  expect plan(by_price, able).page([Record.of_pairs([("price", :int(5))])]) fails mismatch
+    and "{mismatch}" == `a record's value for "id" isn't what the schema says`
+}
+
+test "plans can be compared" {
+  expect plan(by_price, able) == plan(by_price, able)
+  expect plan(by_price, able) != plan(by_price, unable)
+}
