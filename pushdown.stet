@@ -48,6 +48,7 @@ pub type Operator = conditions.Operator
 
 // The outcome.
 pub type Plan = planning.Plan
+pub type Paging = paging.Paging
 pub type Page = paging.Page
 pub type SchemaMismatch = paging.SchemaMismatch
 pub type Stage = stages.Stage

@@ -22,7 +22,11 @@ import ./values { Record, Value }
 
 // Ask the source for `source`, and pass what it returns to `page`, or through `local` if you don't
 // need the next position. Only `plan` makes one.
-pub type Plan { pub readonly source: Stage, pub readonly local: Stage, paging: Paging? = none }
+pub type Plan {
+  pub readonly source: Stage,
+  pub readonly local: Stage,
+  pub readonly paging: Paging? = none,
+}
   // The source never cuts off rows that the local stage might have needed.
   claim @source.limit is none or (@local.filter is :everything and @local.sort.is_empty())
 

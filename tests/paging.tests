@@ -225,7 +225,8 @@ test "so is a unique field that wasn't fetched" {
     and "{mismatch}" == `a record's value for "id" isn't what the schema says`
 }
 
-test "plans can be compared" {
+test "a plan shows its full sort, and can be compared" {
+  expect plan(by_price, able).paging?.keys == by_price.sort + [SortKey { field: "id" }]
   expect plan(by_price, able) == plan(by_price, able)
   expect plan(by_price, able) != plan(by_price, unable)
 }
