@@ -55,3 +55,42 @@ test "a field may be forbidden for just filtering, or just sorting" (seed: u64) 
     }
   }
 }
+
+// The hidden field is unique, and its name comes before "id".
+test "a paged request ends the same way whether a forbidden unique field exists or not" (
+  seed: u64,
+) {
+  var rng = random.new(seed)
+  for _ in 0..10 {
+    hidden = samples.pick(edit rng, ["added", "count"])
+    narrow = Access { filterable: all_but(hidden), sortable: all_but(hidden) }
+    source = samples.random_source(edit rng)
+    var request = samples.random_paged_request(edit rng)
+    if rng.below(4) == 0 {
+      request.after = samples.random_position(edit rng, samples.random_sort(edit rng))
+    }
+
+    var without = if rng.below(4) > 0 { samples.paged_schema } else { schema }
+    without.retain((name, _) => name != hidden)
+    var present = copy without
+    present[hidden] = Field { kind: samples.pick(edit rng, Kind.all), is_unique: true }
+    expect outcome(request, present, narrow, source) == outcome(request, without, access, source)
+  }
+}
+
+test "a position has no field that lacks either permission" (seed: u64) {
+  var rng = random.new(seed)
+  hidden = samples.pick(edit rng, ["added", "count"])
+  narrow = each(
+    Access { ..access, filterable: all_but(hidden) },
+    Access { ..access, sortable: all_but(hidden) },
+  )
+  var fields = samples.paged_schema
+  fields[hidden].is_unique = true
+
+  request = Request { sort: samples.random_sort(edit rng), limit: 1, after: [] }
+  match outcome(request, fields, narrow, samples.random_source(edit rng)) {
+    :planned(source, local) => expect not (source.fields() + local.fields()).has(hidden)
+    :refused(_) => expect request.sort.any(key => key.field == hidden)
+  }
+}

@@ -1,0 +1,68 @@
+// Follows the positions of random requests, on random sources, while the records change.
+
+import json
+import pushdown { Page, Position, Record, Request, Source, Value }
+import random { Rng }
+import ./model
+import ./samples { access, paged_schema }
+
+// The source keeps its records in no order, and returns just the fields that it's told to.
+fn serve(edit rng: Rng, request: Request, source: Source, take stored: List<Record>) -> Page {
+  rng.shuffle(edit stored)
+  divided =
+    pushdown.plan(Request.from_json(json.encode_deep(request)), paged_schema, access, source)
+  needed = divided.local.fields()
+  var fetched = divided.source.run(stored)
+  for edit record in fetched { record.retain((name, _) => needed.has(name)) }
+  divided.page(fetched)
+}
+
+fn ids(records: [Record]) -> List<Value> { records.map(record => record["id"]) }
+
+test "a page and its next position are the model's" (seed: u64) {
+  var rng = random.new(seed)
+  stored = samples.random_records(edit rng, 30)
+  for _ in 0..10 {
+    request = samples.random_paged_request(edit rng)
+    limit = request.limit else panic("it's paged")
+    page = serve(edit rng, request, samples.random_source(edit rng), stored)
+    due = model.still_due(request, stored)
+    expect ids(page.records) == ids(due.first_items(limit))
+    if due.size > limit {
+      last: Position = model.full_sort(request.sort).map(key => due[limit - 1].get(key.field))
+      expect page.next == last
+    } else {
+      expect page.next is none
+    }
+  }
+}
+
+// This doesn't use the model's idea of a position.
+test "a record that stays is on exactly one page, in order, whatever comes and goes" (seed: u64) {
+  var rng = random.new(seed)
+  everything = samples.random_records(edit rng, 40)
+  staying = everything.filter(_ => rng.below(2) == 0)
+  others = everything.filter(record => not staying.has(record))
+  first = Request { ..samples.random_paged_request(edit rng), after: [] }
+
+  var request = copy first, seen = List<Value>()
+  loop {
+    stored = staying + others.filter(_ => rng.below(2) == 0)
+    page = serve(edit rng, request, samples.random_source(edit rng), stored)
+    seen.extend(ids(page.records))
+    expect seen.size <= everything.size
+    request.after = page.next else break
+    expect page.records.size == first.limit
+  }
+
+  whole = Request { filter: first.filter, sort: model.full_sort(first.sort) }
+  expected =
+    model.answer(whole, everything).filter(record => staying.has(record) or seen.has(record["id"]))
+  expect seen == ids(expected)
+}
+
+test "any position reads back from JSON" (position: Position) {
+  written = json.encode(position)
+  read_back = Request.from_json(`{"after": ` + written + "}").after else panic("it's paged")
+  expect read_back == position and json.encode(read_back) == written
+}
