@@ -210,7 +210,7 @@ fn divide_paged(
   due = if position.is_empty() {
     filter
   } else {
-    conjunction([filter, after(position, paging.keys, filter, schema)])
+    conjunction([filter, after(position, paging.keys, filter, schema, source)])
   }
 
   // One more row shows whether a page follows. No list is long enough to reach the largest limit.

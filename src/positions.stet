@@ -1,10 +1,12 @@
 // A place in a sort, and the filter for the records that come after it.
 
-import ./conditions { Condition, Test }
+import ./conditions { Condition, Test, answer }
 import ./predicates { Predicate, conjunction, disjunction, holds }
+import ./rewriting { translate }
 import ./schemas { Field, Schema, has_required_fields }
 import ./sorting { SortKey }
 import ./source_order { always_has, may_be_returned }
+import ./sources { Source }
 import ./values { Record, Value }
 
 // It has an entry for each sort key, which is none for a missing value. No record need be there.
@@ -59,7 +61,13 @@ pub spec fn is_comparable(record: Record, position: [Value?], keys: [SortKey]) -
 //
 // It's `a >= 1 and (a > 1 or b > 2)`, and not the usual `a > 1 or (a = 1 and b > 2)`. That way the
 // bound on the first key stands alone, for a source that has no "or".
-pub fn after(position: [Value?], keys: [SortKey], filter: Predicate, schema: Schema) -> Predicate {
+pub fn after(
+  position: [Value?],
+  keys: [SortKey],
+  filter: Predicate,
+  schema: Schema,
+  source: Source,
+) -> Predicate {
   proved require position.size == keys.size
   claim every record: Record {
     if may_be_returned(record, filter, schema) and is_comparable(record, position, keys) {
@@ -75,7 +83,7 @@ pub fn after(position: [Value?], keys: [SortKey], filter: Predicate, schema: Sch
       }
     }
 
-    edge = edge_at(position[at], key, not always_has(key.field, filter, schema))
+    edge = edge_at(position[at], key, not always_has(key.field, filter, schema), source)
     later = if later is :nothing {
       edge.passed
     } else {
@@ -89,7 +97,7 @@ pub fn after(position: [Value?], keys: [SortKey], filter: Predicate, schema: Sch
 // By one key, the records that come at or after an entry, and those that come strictly after it.
 data Edge { reached: Predicate, passed: Predicate }
 
-fn edge_at(entry: Value?, key: SortKey, may_be_missing: Bool) -> Edge {
+fn edge_at(entry: Value?, key: SortKey, may_be_missing: Bool, source: Source) -> Edge {
   claim every record: Record {
     found = record.get(key.field)
     is_alike = if found is some(value) {
@@ -117,9 +125,38 @@ fn edge_at(entry: Value?, key: SortKey, may_be_missing: Bool) -> Edge {
   passed: Test = if key.order.is_descending { :less(value) } else { :greater(value) }
   last: Predicate = if key.order.puts_missing_first { :nothing } else { missing }
   Edge {
-    reached: disjunction([on(key, reached), last]),
-    passed: disjunction([on(key, passed), last]),
+    reached: disjunction([on(key, spelled_for(source, key, reached)), last]),
+    passed: disjunction([on(key, spelled_for(source, key, passed)), last]),
   }
+}
+
+// A source often has only `equal` for a bool, and `equal true` says all that `at_least true` does.
+fn spelled_for(source: Source, key: SortKey, test: Test) -> Test {
+  claim every found: Value? {
+    (answer(result, found) == true) == (answer(test, found) == true)
+  }
+
+  if test is not :at_least(:bool(_)) | :at_most(:bool(_)) | :greater(:bool(_)) | :less(:bool(_)) {
+    return test
+  }
+
+  (no, yes) = (Value.bool(false), Value.bool(true))
+  var spellings: List<Test> = [test]
+  for value in [no, yes] {
+    spellings.extend([
+      :equal(value),
+      :less(value),
+      :greater(value),
+      :at_most(value),
+      :at_least(value),
+    ])
+  }
+
+  spellings.first_where(other => {
+    other.passes(no) == test.passes(no)
+      and other.passes(yes) == test.passes(yes)
+      and translate(Condition { field: key.field, test: other }, source) is not none
+  }) else test
 }
 
 fn on(key: SortKey, take test: Test) -> Predicate {

@@ -3,9 +3,11 @@ import ../tests/model
 import ../tests/samples { schema }
 import ./sorting { Order }
 
+const unable = Source { columns: Map() }
+
 fn after_count(order: Order, count: Value?, filter: Predicate = :everything) -> Text {
   keys = [SortKey { field: "count", order }, SortKey { field: "id" }]
-  "{after([count, :int(4)], keys, filter, schema)}"
+  "{after([count, :int(4)], keys, filter, schema, unable)}"
 }
 
 test "missing values are only tested for where they follow the position" {
@@ -33,7 +35,7 @@ test "the filter for a position selects the records that the model puts after it
     keys = samples.random_sort(edit rng)
     position = samples.random_position(edit rng, keys)
     filter = samples.random_filter(edit rng, 1).to_predicate()
-    later = after(position, keys, filter, schema)
+    later = after(position, keys, filter, schema, samples.random_source(edit rng))
     for record in records.filter(record => filter.matches(record)) {
       expect later.matches(record) == model.is_after(record, position, keys)
     }

@@ -1,9 +1,11 @@
 // Runs plans on a strict source, which fails the test if it's asked for anything that it lacks.
 
 import pushdown {
-  Column, Condition, Filter, Operator, Order, Predicate, Request, SortKey, Source, Stage,
+  Access, Column, Condition, Field, Filter, Operator, Order, Predicate, Record, Request, Schema,
+  SortKey, Source, Stage, Value,
 }
 import random
+import ./model
 import ./samples { access, schema }
 
 fn expect_can_run(source: Source, stage: Stage) {
@@ -102,4 +104,38 @@ test "a source with just one operator gets that test as it was written" {
   divided = pushdown.plan(Request { filter }, schema, access, source)
   expect divided.source.filter == :condition(Condition { field: "name", test })
   expect divided.local == Stage {}
+}
+
+// The values that a bound may be written with, and some more on each side of them.
+fn values_near(entry: Value) -> (List<Value>, List<Value>) {
+  match entry {
+    :int(n) => ([:int(n - 1), entry, :int(n + 1)], [:int(n - 2), :int(n + 2)])
+    :text(text) => ([entry], [:text(""), :text(text + "a"), :text("z")])
+    else => ([:bool(false), :bool(true)], [])
+  }
+}
+
+test "with no `or`, a source gets the bound on the first key if one comparison says it" {
+  entry = each(Value.int(1), Value.text("b"), Value.bool(false), Value.bool(true))
+  key = SortKey { field: "x", order: each(Order.all) }
+  x = Field { kind: entry.kind(), is_required: each(false, true) }
+  fields = Schema.of_pairs([("x", x), ("id", samples.paged_schema["id"])])
+  allowed = Access { filterable: Set.of(fields.keys()), sortable: Set.of(fields.keys()) }
+  request = Request { sort: [key], limit: 1, after: [entry, :int(0)] }
+
+  (operands, others) = values_near(entry)
+  var records = (operands + others).map(value => Record.of_pairs([("x", value)]))
+  if not x.is_required { records.push(Record()) }
+  reached = records.filter(record => {
+    record.get("x") == entry or model.is_after(record, [entry], [key])
+  })
+
+  for test in operands.flat_map(value => samples.tests_with(value, [value])) {
+    if records.filter(record => model.is_selected(:field("x", test), record)) != reached {
+      continue
+    }
+
+    source = Source { columns: Map.of_pairs([("x", Column { operators: [test.operator()] })]) }
+    expect pushdown.plan(request, fields, allowed, source).source.run(records) == reached
+  }
 }
