@@ -2,14 +2,17 @@
 // ends, but not how soon, and a client chooses the filter.
 
 import pushdown {
-  Access, Column, Field, Filter, Limits, Operator, Record, Request, Schema, Source, Test, Value,
+  Access, Column, Field, Filter, Limits, Operator, Position, Record, Request, Schema, SortKey,
+  Source, Test, Value,
 }
 
 // The slowest takes about 0.5 s. This leaves room for a busy machine, but not for a blowup.
 const time_allowed = 10s
 
-const schema = Schema.of_pairs([("x", Field { kind: :text })])
-const access = Access { filterable: Set.of(["x"]), sortable: Set() }
+const schema =
+  Schema.of_pairs([("x", Field { kind: :text }), ("id", Field { kind: :int, is_unique: true })])
+
+const access = Access { filterable: Set.of(["x", "id"]), sortable: Set.of(["x", "id"]) }
 
 data Case { name: Text, filter: Filter, limits: Limits = Limits {} }
 
@@ -69,29 +72,45 @@ fn try_case(case: Case, source: Source) -> Duration {
   took
 }
 
-fn main() -> u8 {
+// The limits don't cover a position, so each of the most keys allowed gets a megabyte of text.
+fn try_long_position(source: Source) -> Duration {
+  text = Value.text("a".repeat(1_000_000))
+  after: Position = List.filled(8, some(text)) + [some(Value.int(0))]
+  request = Request { sort: List.filled(8, SortKey { field: "x" }), limit: 1, after }
+  start = Clock.monotonic()
+  divided = pushdown.plan(request, schema, access, source)
+  took = Clock.monotonic() - start
+
+  records = List.filled_by(3, id => Record.of_pairs([("x", text), ("id", :int(id))]))
+  page = divided.page(divided.source.run(records))
+  if page.records != records[1..2] or page.next is none { panic("the page is wrong") }
+  took
+}
+
+fn sources() -> List<Source> {
   operator_lists: List<List<Operator>> = [
     [],
     [:less, :at_least],
     [:equal, :not_equal],
     Operator.all,
   ]
+  operator_lists.flat_map(operators => {
+    columns: Map<Text, Column> = Map.of_pairs([("x", Column { operators })])
+    [Source { columns }, Source { columns, has_or: true }]
+  })
+}
+
+fn is_prompt<E>(name: Str, plan_for: fn(Source) -> Duration fails E) -> Bool {
+  var slowest = 0s
+  for source in sources() { slowest = max(slowest, plan_for(source)) }
+  Console.print("{name}: {slowest}")
+  slowest <= time_allowed
+}
+
+fn main() -> u8 {
   for case in cases() {
-    var slowest = 0s
-    for operators in operator_lists {
-      for has_or in [false, true] {
-        source = Source {
-          columns: Map.of_pairs([("x", Column { operators: copy operators })]),
-          has_or,
-        }
-
-        slowest = max(slowest, try_case(case, source))
-      }
-    }
-
-    Console.print("{case.name}: {slowest}")
-    if slowest > time_allowed { return 1 }
+    if not is_prompt(case.name, source => try_case(case, source)) { return 1 }
   }
 
-  0
+  if is_prompt("a long position", source => try_long_position(source)) { 0 } else { 1 }
 }
