@@ -2,6 +2,8 @@
 
 import ./pushdown { Access, Limits, Plan, Record, Refusal, Request, Schema, Source, plan }
 import ./src/filters { Filter, selects, verdict }
+import ./src/full_sort { can_break_ties, has_unique_key, is_full_sort }
+import ./src/paging { paging_fault, unfilterable_key }
 import ./src/planning { carries_out }
 import ./src/predicates { Predicate, holds, mentions }
 import ./src/requests { filter_fault, is_permitted, sort_fault }
@@ -137,15 +139,28 @@ spec fn look_alike(a: Service, b: Service) -> Bool {
   }
 }
 
+// Whether they also say the same of the fields that a client may page by, such as which are unique.
+spec fn page_alike(a: Service, b: Service) -> Bool {
+  every name: Text {
+    if a.access.filterable.has(name) and is_sortable(name, a.schema, a.access) {
+      a.schema.get(name) == b.schema.get(name)
+    }
+  }
+}
+
 // No request can tell a client whether a forbidden field exists, what its type is, or what the
 // source can do with it. Both services accept the request, or both give it the same refusal.
 pub fn refusals_give_nothing_away(request: Request, a: Service, b: Service, limits: Limits) -> Bool
     fails nothing {
-  proved require look_alike(a, b)
+  proved require look_alike(a, b), request.after is none or page_alike(a, b)
   claim result
 
   proof same_filter_fault(request.filter, a, b)
   proof same_sort_fault(request.sort, a, b)
+  proof if request.after is not none and sort_fault(request.sort, a.schema, a.access) is none {
+    same_paging_fault(request, a, b)
+  }
+
   refusal_from(a, request, limits) == refusal_from(b, request, limits)
 }
 
@@ -179,4 +194,32 @@ proof fn same_sort_fault(keys: [SortKey], a: Service, b: Service) {
   require look_alike(a, b)
 
   claim sort_fault(keys, a.schema, a.access) == sort_fault(keys, b.schema, b.access)
+}
+
+proof fn same_paging_fault(request: Request, a: Service, b: Service) {
+  require look_alike(a, b), page_alike(a, b), sort_fault(request.sort, a.schema, a.access) is none
+
+  claim paging_fault(request, a.schema, a.access) == paging_fault(request, b.schema, b.access)
+
+  prove every key in request.sort { is_sortable(key.field, a.schema, a.access) }
+  prove unfilterable_key(request.sort, a.access) == unfilterable_key(request.sort, b.access)
+
+  if unfilterable_key(request.sort, a.access) is none {
+    prove every key in request.sort { a.access.filterable.has(key.field) }
+    prove has_unique_key(request.sort, a.schema) == has_unique_key(request.sort, b.schema)
+    prove every name: Text {
+      can_break_ties(name, a.schema, a.access) == can_break_ties(name, b.schema, b.access)
+    }
+
+    prove every keys: [SortKey] {
+      is_full_sort(keys, request.sort, a.schema, a.access)
+        == is_full_sort(keys, request.sort, b.schema, b.access)
+    }
+
+    prove every keys: [SortKey] {
+      if is_full_sort(keys, request.sort, a.schema, a.access) {
+        every key in keys { a.schema.get(key.field) == b.schema.get(key.field) }
+      }
+    }
+  }
 }

@@ -17,6 +17,10 @@ pub spec fn has_unique_key(keys: [SortKey], schema: Schema) -> Bool {
   any key in keys { is_unique(key.field, schema) }
 }
 
+pub spec fn has_full_sort(sort: [SortKey], schema: Schema, access: Access) -> Bool {
+  has_unique_key(sort, schema) or any name: Text { can_break_ties(name, schema, access) }
+}
+
 pub spec fn is_full_sort(keys: [SortKey], sort: [SortKey], schema: Schema, access: Access) -> Bool {
   if has_unique_key(sort, schema) { return keys == sort }
   added = keys.last() else return false
@@ -34,9 +38,9 @@ pub spec fn is_full_sort(keys: [SortKey], sort: [SortKey], schema: Schema, acces
 // done.
 pub fn full_sort(sort: [SortKey], schema: Schema, access: Access) -> List<SortKey>? {
   claim if result is some(keys) { is_full_sort(keys, sort, schema, access) }
-  claim if result is none {
-    not has_unique_key(sort, schema)
-      and every name: Text { not can_break_ties(name, schema, access) }
+  claim (result is not none) == has_full_sort(sort, schema, access)
+  claim every other: [SortKey] {
+    if is_full_sort(other, sort, schema, access) { result is some(keys) and keys == other }
   }
 
   if sort.any(key => schema.get(key.field) is some(field) and field.is_unique) { return copy sort }

@@ -1,6 +1,6 @@
 // The further checks that a paged request has to pass, and the page that it gets.
 
-import ./full_sort { full_sort, is_full_sort }
+import ./full_sort { full_sort, has_full_sort, is_full_sort }
 import ./positions { Position, is_entry_for, is_position_of, suits_sort }
 import ./refusals { Refusal }
 import ./requests { Request }
@@ -28,9 +28,13 @@ pub spec fn is_paging_for(
 pub spec fn paging_fault(request: Request, schema: Schema, access: Access) -> Refusal? {
   position = try request.after
   if unfilterable_key(request.sort, access) is some(fault) { return fault }
-  keys = full_sort(request.sort, schema, access) else return :cannot_page
+  if not has_full_sort(request.sort, schema, access) { return :cannot_page }
   if (request.limit else 0) < 1 { return :paging_needs_limit }
-  if position.size == 0 or suits_sort(position, keys, schema) { none } else { :wrong_position }
+  is_suitable = position.size == 0 or any keys: [SortKey] {
+    is_full_sort(keys, request.sort, schema, access) and suits_sort(position, keys, schema)
+  }
+
+  if is_suitable { none } else { :wrong_position }
 }
 
 pub spec fn unfilterable_key(keys: [SortKey], access: Access) -> Refusal? {

@@ -224,6 +224,19 @@ fn divide_paged(
 fn divide(filter: Predicate, sort: [SortKey], limit: Int?, schema: Schema, source: Source) -> Plan {
   proved require (limit else 0) >= 0
 
+  spec made = Split { pushed: result.source.filter, remainder: result.local.filter }
+  claim is_split_of(made, filter, source) and enforces_demands(made.pushed, filter, source)
+  claim can_run(source, result.source) and result.paging is none
+  claim (result.source.sort.is_empty() and result.local.sort == sort and not can_sort(source, sort))
+    or (result.local.sort.is_empty() and sort_alike(result.source.sort, sort, filter, schema))
+  claim if source.has_limit
+      and result.local.filter is :everything
+      and result.local.sort.is_empty() {
+    result.source.limit == limit and result.local.limit is none
+  } else {
+    result.source.limit is none and result.local.limit == limit
+  }
+
   parts = split(filter, source)
   var remote = Stage { filter: parts.pushed }, local = Stage { filter: parts.remainder }
 
