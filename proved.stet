@@ -1,10 +1,15 @@
 // The package's promises from end to end. This file is only here for its proofs.
 
-import ./pushdown { Access, Limits, Plan, Record, Refusal, Request, Schema, Source, plan }
+import json
+import ./pushdown {
+  Access, Limits, Page, Paging, Plan, Position, Value, Record, Refusal, Request, Schema, Source,
+  plan,
+}
 import ./src/filters { Filter, selects, verdict }
-import ./src/full_sort { can_break_ties, has_unique_key, is_full_sort }
-import ./src/paging { paging_fault, unfilterable_key }
-import ./src/planning { carries_out }
+import ./src/full_sort { can_break_ties, has_unique_key, is_full_sort, is_unique }
+import ./src/paging { has_position, is_page_of, is_paging_for, paging_fault, unfilterable_key }
+import ./src/planning { carries_out, carries_out_paged, is_still_due }
+import ./src/positions { has_sort_values, is_position_of, lies_after, suits_sort }
 import ./src/predicates { Predicate, holds, mentions }
 import ./src/requests { filter_fault, is_permitted, sort_fault }
 import ./src/schemas { filterable_kind, has_required_fields, is_sortable }
@@ -69,6 +74,165 @@ proof fn source_order_survives(
   prove every record in kept {
     selects(request.filter, record) and has_required_fields(record, schema)
   }
+}
+
+// The same for a paged request. Its page has the first of the records that it has yet to get, and
+// has the last one's position exactly when more of them follow.
+pub fn serve_page(
+  request: Request,
+  schema: Schema,
+  access: Access,
+  divided: Plan,
+  paging: Paging,
+  stored: [Record],
+  at_source: [Record],
+) -> Page {
+  // `plan` claims the first two of these.
+  proved require divided.paging == paging and is_paging_for(paging, request, schema, access)
+  proved require carries_out_paged(divided, request, paging.keys, schema)
+  proved require every record in stored { has_sort_values(record, paging.keys, schema) }
+  proved require is_arranged(at_source, stored, divided.source)
+
+  claim succeeds
+  claim if succeeds {
+    any due: [Record] {
+      is_permutation(due, stored.filter(record => is_still_due(record, request, paging.keys)))
+        and is_in_order(due, paging.keys)
+        and is_page_of(result, due, paging.keys, paging.limit)
+    }
+  }
+
+  prove every record in at_source {
+    holds(divided.source.filter, record) and has_sort_values(record, paging.keys, schema)
+  }
+
+  prove every record in at_source { has_position(record, paging) }
+  spec kept = at_source.filter(record => holds(divided.local.filter, record))
+  prove is_permutation(kept, stored.filter(record => is_still_due(record, request, paging.keys)))
+  prove every record in kept {
+    is_still_due(record, request, paging.keys) and has_sort_values(record, paging.keys, schema)
+  }
+
+  prove if divided.local.sort.is_empty() { is_in_order(kept, paging.keys) }
+
+  fetched = at_source.first_items(divided.source.limit else at_source.size)
+  page = divided.page(fetched)
+  if divided.source.limit is not none {
+    proof filter_all(at_source, record => holds(divided.local.filter, record))
+    proof filter_all(fetched, record => holds(divided.local.filter, record))
+    prove is_page_of(page, fetched, paging.keys, paging.limit)
+    prove is_page_of(page, at_source, paging.keys, paging.limit)
+  }
+
+  page
+}
+
+// No record is skipped or repeated. Of those that were due, just the ones that weren't on the page
+// are due after its position. Nor is any that was already behind the client. Whether a record is
+// due doesn't depend on the others, so this holds whichever of them are added or removed.
+pub proof fn next_position_skips_and_repeats_nothing(
+  request: Request,
+  following: Request,
+  schema: Schema,
+  access: Access,
+  paging: Paging,
+  due: [Record],
+  page: Page,
+) {
+  require is_paging_for(paging, request, schema, access)
+  require every record in due { is_still_due(record, request, paging.keys) }
+  require is_in_order(due, paging.keys), is_page_of(page, due, paging.keys, paging.limit)
+  require has_unique_values(due, schema)
+  require page.next is not none, identical(following, Request { ..request, after: page.next })
+
+  claim every i in 0..due.size {
+    is_still_due(due[i], following, paging.keys) == (i >= paging.limit)
+  }
+
+  claim every record: Record {
+    if is_still_due(record, following, paging.keys) { is_still_due(record, request, paging.keys) }
+  }
+
+  last = due[paging.limit - 1]
+  prove has_unique_key(paging.keys, schema)
+  if page.next is some(next) and request.after is some(position) {
+    prove every record: Record {
+      lies_after(record, next, paging.keys) == precedes(paging.keys, last, record)
+    } by {
+      after_its_position(record, last, next, paging.keys)
+    }
+
+    prove every i in paging.limit..due.size { precedes(paging.keys, last, due[i]) } by {
+      ties_are_equal(paging.keys, last, due[i])
+    }
+
+    prove every i in 0..paging.limit { not precedes(paging.keys, last, due[i]) } by {
+      ties_are_equal(paging.keys, last, last)
+    }
+
+    prove every record: Record {
+      if lies_after(last, position, paging.keys) and precedes(paging.keys, last, record) {
+        lies_after(record, position, paging.keys)
+      }
+    } by {
+      later_is_after_too(last, record, position, paging.keys)
+    }
+  }
+}
+
+spec fn has_unique_values(records: [Record], schema: Schema) -> Bool {
+  every i in 0..records.size {
+    every j in 0..i {
+      every name: Text {
+        if is_unique(name, schema) { records[i].get(name) != records[j].get(name) }
+      }
+    }
+  }
+}
+
+proof fn after_its_position(record: Record, last: Record, position: [Value?], keys: [SortKey]) {
+  require is_position_of(position, last, keys)
+
+  claim lies_after(record, position, keys) == precedes(keys, last, record)
+
+  if keys.size > 0 { after_its_position(record, last, position[1..], keys[1..]) }
+}
+
+proof fn ties_are_equal(keys: [SortKey], a: Record, b: Record) {
+  claim (not precedes(keys, a, b) and not precedes(keys, b, a))
+    == every key in keys { a.get(key.field) == b.get(key.field) }
+
+  if keys.size > 0 { ties_are_equal(keys[1..], a, b) }
+}
+
+proof fn later_is_after_too(a: Record, b: Record, position: [Value?], keys: [SortKey]) {
+  claim if lies_after(a, position, keys) and precedes(keys, a, b) { lies_after(b, position, keys) }
+
+  if keys.size > 0 and position.size > 0 { later_is_after_too(a, b, position[1..], keys[1..]) }
+}
+
+// A position that was given out is never refused with the same request, whatever was fetched.
+pub fn next_position_is_accepted(
+  request: Request,
+  service: Service,
+  limits: Limits,
+  fetched: List<Record>,
+) -> Bool fails nothing {
+  claim result
+
+  divided = plan(request, service.schema, service.access, service.source, limits) catch _ {
+    return true
+  }
+
+  page = divided.page(fetched) catch _ { return true }
+  next = page.next else return true
+  prove divided.paging is some(paging) and suits_sort(next, paging.keys, service.schema)
+  refusal_from(service, Request { ..request, after: next }, limits) is none
+}
+
+pub proof fn position_reads_back(position: Position) {
+  claim json.try_decode<Position>(json.encode(position)) is some(read_back)
+    and identical(read_back, position)
 }
 
 // It's enough to fetch the fields that a stage names. Whatever a record's other fields hold, and

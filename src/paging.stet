@@ -55,6 +55,10 @@ pub fn check_paging(request: Request, position: [Value?], schema: Schema, access
     position.size == 0 or suits_sort(position, result.keys, schema)
   }
 
+  claim if succeeds {
+    every key in result.keys { access.filterable.has(key.field) }
+  }
+
   // A position that the client made up would act as a filter on each key.
   for at, key in request.sort {
     invariant unfilterable_key(request.sort, access) == unfilterable_key(request.sort[at..], access)

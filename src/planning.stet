@@ -4,7 +4,9 @@ import ./complexity { Limits, check_complexity, is_within, names_passed_limit }
 import ./conditions { Condition }
 import ./filters { selects }
 import ./implication { satisfies }
-import ./paging { Page, Paging, SchemaMismatch, check_paging, is_paging_for, paging_fault }
+import ./paging {
+  Page, Paging, SchemaMismatch, check_paging, has_position, is_page_of, is_paging_for, paging_fault,
+}
 import ./positions { after, has_sort_values, lies_after }
 import ./predicates { Predicate, conjunction, holds }
 import ./refusals { Refusal }
@@ -14,7 +16,7 @@ import ./sorting { SortKey, precedes }
 import ./source_order { sort_alike, source_keys }
 import ./sources { Source, can_filter, can_run, can_sort, can_test }
 import ./splitting { Split, enforces_demands, is_split_of, split }
-import ./stages { Stage }
+import ./stages { Stage, is_arranged }
 import ./support {
   is_demanded_as_written, passes_as_written, passes_supported_parts, supports_whole,
 }
@@ -35,6 +37,22 @@ pub type Plan {
 pub fn Plan.page(self, take fetched: List<Record>) -> Page fails SchemaMismatch {
   claim terminates
   claim never panics except ["deep recursion"]
+
+  claim if @paging is none {
+    succeeds and result.next is none and identical(result.records, @local.run(old fetched))
+  }
+
+  claim if @paging is some(paging) {
+    spec kept = (old fetched).filter(record => holds(@local.filter, record))
+    succeeds == (every record in kept { has_position(record, paging) })
+      and if succeeds {
+        any due: [Record] {
+          is_arranged(due, old fetched, @local)
+            and (not @local.sort.is_empty() or identical(due, kept))
+            and is_page_of(result, due, paging.keys, paging.limit)
+        }
+      }
+  }
 
   paging = @paging else return Page { records: @local.run(fetched) }
   paging.cut_page(Stage { ..@local, limit: none }.run(fetched))
@@ -153,6 +171,15 @@ pub fn plan(
           and result.local.sort.is_empty() {
             result.source.limit is not none
           }
+  }
+
+  // A position shows its fields' values, so each is fetched, and none is forbidden in either way.
+  claim if succeeds and result.paging is some(paging) {
+    every key in paging.keys {
+      result.local.position_fields.has(key.field)
+        and access.filterable.has(key.field)
+        and access.sortable.has(key.field)
+    }
   }
 
   // The source does all of the sort or none of it, so that ties stay in the source's own order.
