@@ -49,6 +49,8 @@
 - A unique field is required, whether or not it's marked as that too.
 - A position has an entry for every key of the full sort, even one that's repeated or that comes
   after a unique key. It isn't tied to a request, so it's accepted with any sort that it suits.
+- A position's bound on a bool is sent in any comparison that says the same, such as `equal true` for
+  `at_least true`.
 - A record whose own sort values change between pages may be skipped or repeated.
 - Only the first fault is reported. Complexity is checked first, then the filter's fields from left
   to right, then the sort, then the row limit, and then paging.
@@ -64,3 +66,5 @@
   `starts_with "ab" or starts_with "ac"` isn't sent as `starts_with "a"`.
 - It's a known limit that lists of tens of thousands of values can be slow to plan, if the source has
   no `or`. With `max_values` raised, 15,000 ints in all take about 0.5 s, and 60,000 take 11 s.
+- It's a known limit that a position for a very long sort is slow to plan. With `max_sort_keys` raised,
+  1,000 keys take about 0.6 s, and the time grows with their square.

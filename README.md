@@ -7,13 +7,17 @@ Add it to a Stet project with `stet add PATH_TO_THIS_FOLDER local/pushdown`.
 import local/pushdown { Access, Column, Field, Record, Request, Schema, Source, Stage }
 
 const schema = Schema.of_pairs([
+  ("id", Field { kind: :int, is_unique: true }),
   ("title", Field { kind: :text, is_required: true }),
   ("price", Field { kind: :int }),
   ("cost", Field { kind: :int }),
 ])
 
 // A field that isn't listed is forbidden.
-const customer = Access { filterable: Set.of(["title", "price"]), sortable: Set.of(["price"]) }
+const customer = Access {
+  filterable: Set.of(["id", "title", "price"]),
+  sortable: Set.of(["id", "price"]),
+}
 
 const store = Source {
   columns: Map.of_pairs([
@@ -44,6 +48,54 @@ The store is asked for `price <= 19`, sorted by price, with no limit. The local 
 - **Missing values** work as in SQL. Neither `price < 5` nor its negation selects a record with no price. Each sort key says whether such records go first or last.
 - **Complexity** is limited by `plan`'s last argument. `Limits {}` allows 16 levels, 100 nodes, 1000 values, 1000 bytes in each text, and 8 sort keys.
 
+## Paging
+A request is paged if it has `after`, a position. `[]` asks for the first page. `plan.page` takes what the source returned, and gives a `Page` with the `records` and the `next` position. There's a next position exactly when more records follow, and never for a request with no `after`.
+```stet
+import json
+import local/pushdown { Page }
+
+// The service.
+fn serve(body: [u8], fetch: fn(Stage) -> List<Record>) -> Page {
+  plan = pushdown.plan(Request.from_json(body), schema, customer, store)
+  plan.page(fetch(plan.source))
+}
+
+// Its client, which sends each position back until it's given none.
+fn all_by_price(fetch: fn(Stage) -> List<Record>) -> List<Record> {
+  var records = List<Record>(), after = "[]"
+  loop {
+    page = serve(`{"sort": [{"field": "price"}], "limit": 50, "after": ` + after + "}", fetch)
+    records.extend(page.records)
+    next = page.next else return records
+    after = json.encode(next)  // Such as [{"int":10},{"int":4}], or [null,{"int":2}].
+  }
+}
+```
+- A field with `is_unique` is required, and no two records have the same value for it.
+- The **full sort** is the client's own, if one of its keys is unique. Otherwise a last key is added: of the unique fields that the client may both filter and sort by, the first by its name's bytes. It's descending if the client's last key is. `plan.paging` has the full sort's `keys`.
+- A **position** has one entry for each key of the full sort, which is a value, or null for a missing one. A page has the first `limit` selected records that come strictly after it, and no record need be there. `"after": null` is a JSON error.
+- Neither the position nor the added key counts toward `Limits`.
+
+After the other checks, a paged request is refused for the first of these:
+1. The client may not filter by one of its sort keys, since a made-up position would act as a filter: `can't filter by "cost"`.
+2. No key is unique, and none can be added: `can't page through these records`.
+3. The row limit is absent or 0: `paging needs a row limit of at least 1`.
+4. The position has the wrong number of entries, a value of the wrong kind, or null for a required field: `the position doesn't suit the sort`.
+
+### What each page costs
+"After `[10, 4]`" becomes the filter `price >= 10 and (price > 10 or id > 4)`, and the source gets as much of it as it would of any other. If records with no price are still to come, each test of the price also has `or price is_missing`, unless the client's filter needs a price. The added key counts toward the source's `max_sort_keys`, so that usually has to be at least 2.
+
+| If the source | Then for each page it returns | Left to do |
+|-|-|-|
+| can do it all | at most `limit + 1` records. The extra one shows whether a page follows | nothing |
+| has no row limits | every record after the position | keeping the first |
+| has no `or`, but can test `price >= 10` | every record from that price on | dropping the ties that were already sent |
+| can't test the position, as when it would need an `or` or an `is_missing` that it lacks | every record, as for the first page | dropping all that were already sent |
+| can't do all of the client's filter | every record that passes the tests that it can do | the rest of the filter |
+| can't do the full sort | the same, in any order | sorting all that are after the position |
+
+In every row but the first, the source gets no row limit. So a page can cost as much as the whole result, and going through n records can read about n × n / `limit` of them. If `plan.local.sort` is empty, you can stop reading once `limit + 1` records have passed `plan.local.filter.matches`, and give those to `plan.page`.
+
 ## Refusals
 A `Refusal` prints as one line of at most 500 bytes, for your log or for the client, which gives away nothing about a forbidden field. It shows a field's name in quotes, as in `can't filter by "a\"\u000d\u000ab"`:
 - Only the first 64 characters (code points) are shown. If there were more, `...` follows them, inside the quotes.
@@ -73,39 +125,46 @@ The source sorts if it supports all of the keys, and otherwise doesn't sort at a
 ## Your part
 - **List an operator or an order only if the source gives it this package's meaning.** A collation that ignores case doesn't, and nor does a `!=` that matches missing values. Send values as parameters, and escape the wildcards if you use `LIKE`.
 - **Handle each case of `plan.source.filter`.** It has no negation, and no empty list or group. Groups may be nested, and a long list may become a few conditions for each of its values. If it's `nothing`, you needn't ask the source.
-- **Fetch all of `plan.local.fields()`,** since a field that wasn't fetched looks like a missing value. The package doesn't remove forbidden fields from the records that it returns.
-- **Limit the size of a request's body.** `from_json` reads all of it before `Limits` apply, and they don't cover a field's name.
-- **Raise `max_values` and `max_nodes` with care.** If the source has no `or`, planning time can grow with their square.
+- **Fetch all of `plan.local.fields()`,** since a field that wasn't fetched looks like a missing value. For a paged request, they include the position's fields. The package doesn't remove forbidden fields from the records that it returns.
+- **Limit the size of a request's body.** `from_json` reads all of it before `Limits` apply, and they don't cover a field's name or a position. Planning can take about 20 times a position's size in memory.
+- **Raise `max_values` and `max_nodes` with care.** If the source has no `or`, planning time can grow with their square. For a paged request, it grows with the square of `max_sort_keys` on any source.
+- **To page by a field, keep its values as the schema says.** `plan.page` fails with a `SchemaMismatch` if a record on this page or a later one has a sort value of the wrong kind, or lacks a required one. But it can only report the records that it sees, and a comparison with a position may drop such a record first. Nothing checks that a unique field's values differ, and records that share one may be skipped.
 - **Put your own conditions, such as a tenant's id, in the source's query.** If you drop records after a limit, the page will be short.
 
 To stream records, test each with `plan.local.filter.matches(record)`, and apply the local sort and limit yourself.
 
 ## What's proved
-- `plan` and `Stage.run` always end, and never panic unless they run out of stack or memory. The rest of this list is about the calls that don't.
-- The source's filter and the local one together select exactly the records that the request's filter does, with missing values or without.
-- Running the local stage on the source's answer gives the first rows of those records in the requested order, however the source breaks ties. This assumes that the source does its stage correctly, and that no record lacks a required field.
+- `plan`, `Plan.page` and `Stage.run` always end, and never panic unless they run out of stack or memory. The rest of this list is about the calls that don't.
+- For a request with no `after`, the source's filter and the local one together select exactly the records that the request's filter does, with missing values or without.
+- Running the local stage on the source's answer then gives the first rows of those records in the requested order, however the source breaks ties. This assumes that the source does its stage correctly, and that no record lacks a required field. `Plan.page` gives the same rows, and no next position.
+- For a paged request, `Plan.page` gives the first `limit` selected records after the position, in the full sort. It gives the last one's position exactly when more follow. This also assumes that each record's sort values are of their fields' kinds.
+- If unique fields really are unique, each record that was still to come is either on the page or after its position, and never both. No record that was behind the previous position is after the new one. Being after a position depends only on a record's own values, so none is skipped or repeated when others are added or removed.
+- A position that was given out is never refused with the same request, and what `json.encode` writes for one reads back as the same position.
+- The full sort is as described above. The client may both filter and sort by each field of a position, and the local stage lists them all.
 - The source gets no row limit while filtering or sorting is left, and only one of the stages sorts.
-- A request is accepted exactly when it's within the limits, its fields exist and are permitted, each of its values is of its field's kind, and its row limit isn't negative.
+- A request is accepted exactly when it's within the limits, its fields exist and are permitted, each of its values is of its field's kind, its row limit isn't negative, and if it's paged, it has none of paging's four faults.
 - A request that's too complex is refused with a limit that it really passes, and that limit's value. Any other refusal is for the first fault, in the order that NOTES.md gives.
 - A field that a client may not filter by has no effect on which records its filter selects, and one that it may not sort by has no effect on how its sort compares them.
-- Whether a request is refused, and which `Refusal` it gets, doesn't depend on whether a forbidden field exists, on its type, or on what the source can do.
+- Whether a request is refused, and which `Refusal` it gets, doesn't depend on whether a forbidden field exists, on its type, on whether it's required or unique, or on what the source can do.
 - A printed `Refusal` has at most 500 bytes, and none of the characters that are listed above as written with `\u`, so it's one line.
 - The source is only asked for the operators and orders that it lists for each field, for no more sort keys than it allows, and for an `or` or a limit only if it has them. It gets no empty list or group.
 - Once negations are moved down to the tests, the source's filter is at least as strong as the request's with each unsupported test taken as true. For a source with no `or`, each `or` is taken as true as well, but the source still enforces any supported test that's written in every branch.
-- If the source supports the whole filter, no filtering is left. It gets any sort that it supports, and the limit if it has limits and nothing else is left.
-- `Stage.fields` lists exactly the fields that a stage's filter and sort name. A record's other fields have no effect on whether the stage selects it, or on how it compares with others.
+- If the source supports the whole filter, no filtering is left, unless there's a position to test. It gets any sort that it supports, which for a paged request is the full sort. It gets the limit if it has limits and nothing else is left, and for a paged request that's one more, up to the largest int.
+- `Stage.fields` lists exactly the fields that a stage's filter and sort name, and those of the position. A record's other fields have no effect on whether the stage selects it, or on how it compares with others.
 
-The proofs start from a `Request` and end at a `Plan`, the rows that its local stage returns, or a printed `Refusal`. They can't tell whether your `Schema`, `Access` and `Source` are true, or whether your query does what its stage says.
+The proofs start from a `Request` and end at a `Plan`, the rows that its local stage returns, a `Page`, or a printed `Refusal`. They can't tell whether your `Schema`, `Access` and `Source` are true, or whether your query does what its stage says.
 
 ## What's only tested
 - That the rewrites in the table, and others like them, are found, and that a source's order stands in for one that puts missing values elsewhere. Any that's used is proved to be safe, but the result isn't always the strongest filter that logic would allow.
 - That the source is only sent values of its fields' kinds, that neither stage names a forbidden field, and that an accepted request gets the same plan whether a forbidden field exists or not.
+- How much of a position the source is given, including the bound on the first key, and that it needs no test for missing values where there can't be any.
+- Whole runs from the first page to the last, with each position sent back in a request's JSON. The proofs are about one page and the next.
 - That records which tie stay in the source's order, and that a value of the wrong kind is sorted apart from the others.
 - The defaults, reading JSON, and the wording of refusals, including where a name is cut and how each character is written.
 - That a JSON error prints as one short line.
-- That the deepest filter allowed fits on the stack, and that planning ends promptly. The slowest requests that we found within the default limits, which hold a megabyte of texts, take about half a second. test/largest.stet runs them.
+- That the deepest filter allowed fits on the stack, and that planning ends promptly. The slowest requests that we found within the default limits, which hold a megabyte of texts, take about half a second, and a position with 8 MB of them takes less. test/largest.stet runs them.
 
 The tests also run random requests and sources against a plain model, in tests/model.tests. Nothing checks whether the time that a call takes gives away a forbidden field.
 
 ## What's checked at run time
-Your own code panics if it makes a `max_depth` outside 1 to 256, a float that isn't finite, or a `Stage` with a negative limit. Each walk of a filter also checks that there's room on the stack.
+Your own code panics if it makes a `max_depth` outside 1 to 256, a float that isn't finite, a `Stage` with a negative limit, or a `Paging` with a limit below 1 or without a field for each key. Each walk of a filter also checks that there's room on the stack.

@@ -1,9 +1,10 @@
 // A bookshop's search. Its store can compare and sort prices, but can't look inside titles.
 
+import json
 import pushdown { Access, Column, Field, Record, Request, Schema, Source, Stage }
 
 const schema = Schema.of_pairs([
-  ("title", Field { kind: :text, is_required: true }),
+  ("title", Field { kind: :text, is_unique: true }),
   ("price", Field { kind: :int }),
   ("cost", Field { kind: :int }),
 ])
@@ -43,9 +44,24 @@ fn search(body: Str) {
   plan = pushdown.plan(Request.from_json(body), schema, customer, store)
   Console.print("  store: {describe(plan.source)}")
   Console.print("  here:  {describe(plan.local)}")
-  for record in plan.local.run(ask_store(plan.source)) {
-    if record.get("title") is some(:text(title)) { Console.print("  found: {title}") }
+  for record in plan.local.run(ask_store(plan.source)) { print_title(record) }
+}
+
+// A client would send each position back in its next request, until it's given none.
+fn list_by_price() {
+  var after = "[]"
+  loop {
+    body = `{"sort": [{"field": "price"}], "limit": 2, "after": ` + after + "}"
+    plan = pushdown.plan(Request.from_json(body), schema, customer, store)
+    page = plan.page(ask_store(plan.source))
+    for record in page.records { print_title(record) }
+    after = json.encode(page.next else break)
+    Console.print("  next:  {after}")
   }
+}
+
+fn print_title(record: Record) {
+  if record.get("title") is some(:text(title)) { Console.print("  found: {title}") }
 }
 
 fn describe(stage: Stage) -> Text {
@@ -72,4 +88,7 @@ fn main() {
     Console.print(name)
     search(body) catch e { Console.print("  refused: {e}") }
   }
+
+  Console.print("By price, two at a time")
+  list_by_price() catch e { Console.print("  failed: {e}") }
 }

@@ -16,5 +16,14 @@ test "the demo shows each search's stages and its books" {
     "  found: The Sea Wolf",
     "By what the shop paid",
     `  refused: can't sort by "cost"`,
+    "By price, two at a time",
+    "  found: Emma",
+    "  found: Persuasion",
+    `  next:  [{"int":7},{"text":"Persuasion"}]`,
+    "  found: Toilers of the Sea",
+    "  found: The Sea Wolf",
+    `  next:  [{"int":12},{"text":"The Sea Wolf"}]`,
+    "  found: Middlemarch",
+    "  found: The Sea-Hawk",
   ]
 }
