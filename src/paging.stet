@@ -110,7 +110,7 @@ pub spec fn has_position(record: Record, paging: Paging) -> Bool {
   }
 }
 
-pub fn Paging.cut_page(self, take due: List<Record>) -> Page fails SchemaMismatch {
+internal fn Paging.cut_page(self, take due: List<Record>) -> Page fails SchemaMismatch {
   claim succeeds == every record in old due { has_position(record, self) }
   claim if succeeds { is_page_of(result, old due, @keys, @limit) }
 

@@ -7,10 +7,10 @@ import ./values { Kind, Record, Value }
 // as unique only if it's required and no two records have the same value. Paging relies on that.
 pub data Field { kind: Kind, is_required: Bool = false, is_unique: Bool = false }
 
-pub fn Field.may_be_missing(self) -> Bool { not @is_required and not @is_unique }
+internal fn Field.may_be_missing(self) -> Bool { not @is_required and not @is_unique }
 
 // Whether a record may have this value for the field, or lack one if it's none.
-pub fn Field.allows(self, found: read Value?) -> Bool {
+internal fn Field.allows(self, found: read Value?) -> Bool {
   if found is some(value) { value.kind() == @kind } else { @may_be_missing() }
 }
 

@@ -48,7 +48,7 @@ pub fn comes_before(keys: [SortKey], a: Record, b: Record) -> Bool {
   false
 }
 
-pub fn Order.puts_before(self, a: read Value?, b: read Value?) -> Bool {
+internal fn Order.puts_before(self, a: read Value?, b: read Value?) -> Bool {
   claim if a is some(x) and b is some(y) and x.kind() == y.kind() {
     result == match self {
       :ascending_missing_last | :ascending_missing_first => x.is_less(y)
