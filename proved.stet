@@ -2,7 +2,7 @@
 
 import json
 import ./pushdown {
-  Access, Limits, Page, Paging, Plan, Position, Value, Record, Refusal, Request, Schema, Source,
+  Access, Limits, Page, Paging, Plan, Position, Record, Refusal, Request, Schema, Source, Value,
   plan,
 }
 import ./src/filters { Filter, selects, verdict }
