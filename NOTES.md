@@ -1,12 +1,10 @@
 # Notes
 
 ## Open questions
-1. What should paging do with a record whose value for a sort key is of the wrong kind? A request
-   with no `after` returns it. But no position may hold that value, and no comparison selects it, so
-   a paged request can't be sure to. For now, paging needs the sort's fields to be as the schema
-   says. Getting a page fails if such a record is among those that are left to page through, so no
-   position is given out that would be refused. But a comparison with an earlier position can drop
-   the record before that's noticed.
+1. What should be printed when a suggestion would take a refusal past 500 bytes? Two quoted names can
+   have 778 between them, so rule 7 and "did you mean" can't both be kept. For now, such a message
+   leaves the suggestion out, and the service can still read it from the refusal. It only happens
+   with long names that are mostly escapes or four-byte characters.
 
 ## Rules that must always hold
 1. I get exactly the records that my filter selects, whatever the source can do, and even when
@@ -16,7 +14,8 @@
 3. My records come back in the order that I asked for.
 4. Nobody can filter or sort by a field that's forbidden to them, or learn about it by trying. It gets
    exactly the message that it would get if it didn't exist. Paging tells a client nothing about it
-   either, by a position, an order or a refusal.
+   either, by a position, an order or a refusal. Nor does a suggestion: a filter is only offered a
+   field that the client may filter by, and a sort one that it may sort by.
 5. The source is never asked for something that it can't do, and is given the strongest supported
    filter. That means at least every part that it supports, each supported test that every branch
    has, and the rewrites that README.md lists. Any other rewrite that's found today has to be kept.
@@ -28,9 +27,13 @@
    goes for a body that's refused with a JSON error too.
 8. Following the positions from the first page gives me each selected record exactly once, in order,
    whatever the source can do. Adding or removing records between pages never makes another record be
-   skipped or repeated.
+   skipped or repeated. This needs the sort's values to be as the schema says, and getting a page
+   fails if it sees one that isn't.
 9. I get a next position exactly when more selected records follow, and it reads back exactly from
    JSON.
+10. A suggestion is always a real field that's near the name I typed.
+11. Nothing is corrected for me. A suggestion never changes whether my request is refused, or the plan
+    that it gets.
 
 ## Other rules that a user would notice
 - Missing values follow SQL: a comparison with one is unknown, and so is its `not`. Unlike SQL's
@@ -54,6 +57,8 @@
 - A record whose own sort values change between pages may be skipped or repeated.
 - Only the first fault is reported. Complexity is checked first, then the filter's fields from left
   to right, then the sort, then the row limit, and then paging.
+- A paged sort is offered any field that the client may sort by, even one that it may not filter by,
+  and so can't page by.
 - `max_depth` can't be set above 256. A filter in JSON that's deeper than that is refused as it's
   read, with a JSON error.
 - JSON with an unknown or repeated name is refused, and so is a null anywhere but in `limit` or as an
