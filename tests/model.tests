@@ -108,3 +108,35 @@ fn compare(a: Value, b: Value) -> Int? {
 fn sign_of(is_less: Bool, is_greater: Bool) -> Int {
   if is_less { -1 } else if is_greater { 1 } else { 0 }
 }
+
+// The field to suggest for a name, out of those that the client may use.
+pub fn suggestion(name: Str, fields: List<Text>) -> Text? {
+  typed = name.lower_ascii().char_list()
+  ordered = fields.sorted()
+  for field in ordered {
+    if field.lower_ascii() == name.lower_ascii() { return field }
+  }
+
+  for field in ordered {
+    wanted = field.lower_ascii().char_list()
+    if typed.size >= 3 and slips(typed, wanted).has(wanted) { return field }
+  }
+
+  none
+}
+
+// All that one slip can make of a name, where any new character is one of `alphabet`.
+fn slips(name: List<Char>, alphabet: [Char]) -> List<List<Char>> {
+  var made = List<List<Char>>()
+  for at in 0..=name.size {
+    before = copy name[..at]
+    for char in alphabet { made.push(before + [char] + name[at..]) }
+    if at + 1 > name.size { continue }
+    made.push(before + name[at + 1..])
+    for char in alphabet { made.push(before + [char] + name[at + 1..]) }
+    if at + 2 > name.size { continue }
+    made.push(before + [name[at + 1], name[at]] + name[at + 2..])
+  }
+
+  made
+}
