@@ -39,7 +39,7 @@ pub spec fn paging_fault(request: Request, schema: Schema, access: Access) -> Re
 
 pub spec fn unfilterable_key(keys: [SortKey], access: Access) -> Refusal? {
   key = try keys.first()
-  if not access.filterable.has(key.field) { return :cannot_filter(key.field) }
+  if not access.filterable.has(key.field) { return :cannot_filter(key.field, none) }
   unfilterable_key(keys[1..], access)
 }
 
@@ -59,11 +59,12 @@ pub fn check_paging(request: Request, position: [Value?], schema: Schema, access
     every key in result.keys { access.filterable.has(key.field) }
   }
 
-  // A position that the client made up would act as a filter on each key.
+  // A position that the client made up would act as a filter on each key. The client may sort by
+  // these names, so none is misspelled, and there's nothing to suggest.
   for at, key in request.sort {
     invariant unfilterable_key(request.sort, access) == unfilterable_key(request.sort[at..], access)
 
-    if not access.filterable.has(key.field) { fail :cannot_filter(key.field) }
+    if not access.filterable.has(key.field) { fail :cannot_filter(key.field, none) }
   }
 
   keys = full_sort(request.sort, schema, access) else fail :cannot_page

@@ -25,7 +25,10 @@ fn try_paging(
 
 test "only the first of paging's faults is reported" {
   // After each refusal, that one fault is mended.
-  expect try_paging(["price", "margin", "cost"], 0, [none], no_id) fails :cannot_filter("margin")
+  expect try_paging(["price", "margin", "cost"], 0, [none], no_id) fails :cannot_filter(
+    "margin",
+    none,
+  )
   expect try_paging(["price"], 0, [none], no_id) fails :cannot_page
   expect try_paging(["price"], 0, [none]) fails :paging_needs_limit
   expect try_paging(["price"], 1, [none]) fails :wrong_position

@@ -4,10 +4,10 @@
 import ./values { Kind }
 
 // A forbidden field gets the same refusal as one that doesn't exist, so a client can't probe for
-// it.
+// it. A suggestion is the whole name of a field that the client may have meant, and may use there.
 pub type Refusal =
-  | cannot_filter(field: Text)
-  | cannot_sort(field: Text)
+  | cannot_filter(field: Text, suggestion: Text?)
+  | cannot_sort(field: Text, suggestion: Text?)
   | wrong_type(field: Text, expected: Kind)
   | negative_limit
   | too_complex(limit: LimitName, allowed: Size)
@@ -25,8 +25,8 @@ pub Refusal is Shown {
     claim result.size <= 500
 
     match self {
-      :cannot_filter(field) => "can't filter by {quoted(field)}"
-      :cannot_sort(field) => "can't sort by {quoted(field)}"
+      :cannot_filter(field, suggestion) => suggesting("can't filter by {quoted(field)}", suggestion)
+      :cannot_sort(field, suggestion) => suggesting("can't sort by {quoted(field)}", suggestion)
       :wrong_type(field, expected) => {
         proof printable_ascii_is_plain(expected.name)
         "the test doesn't suit {quoted(field)}, whose type is {expected.name}"
@@ -38,6 +38,15 @@ pub Refusal is Shown {
       :wrong_position => "the position doesn't suit the sort"
     }
   }
+}
+
+pub const max_message_bytes = 500
+
+// Two long names may not fit in one message, and then it goes without the suggestion.
+fn suggesting(message: Str, suggestion: read Text?) -> Text {
+  field = suggestion else return message
+  longer = "{message}; did you mean {quoted(field)}?"
+  if longer.size <= max_message_bytes { longer } else { message }
 }
 
 const max_shown_chars = 64

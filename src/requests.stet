@@ -4,9 +4,10 @@ import json { Json }
 import ./complexity { Limits, check_complexity, is_within, names_passed_limit }
 import ./filters { Filter }
 import ./positions { Position }
-import ./refusals { Refusal }
+import ./refusals { Refusal, max_message_bytes }
 import ./schemas { Access, Schema, filterable_kind, has_operands_of, is_sortable, suits }
 import ./sorting { SortKey }
+import ./suggestions { suggest }
 
 // A request is paged if it has `after`. An empty position asks for the first page.
 pub data Request {
@@ -46,9 +47,6 @@ pub Request is StandIn {
 pub fn Request.from_json(body: [u8]) -> Request fails json.Error {
   json.decode_strict<Request>(body) catch error { fail with_short_message(error) }
 }
-
-// This is the bound that a printed Refusal has too.
-const max_message_bytes = 500
 
 // An error prints none of the client's text, but its path grows with the filter's depth. We keep
 // the end, which is nearest to the mistake, and leave half of the message for the reason.
@@ -108,7 +106,9 @@ pub spec fn first_fault(
 pub spec fn filter_fault(filter: Filter, schema: Schema, access: Access) -> Refusal? {
   match filter {
     :field(name, test) => {
-      kind = filterable_kind(name, schema, access) else return :cannot_filter(name)
+      kind = filterable_kind(name, schema, access)
+        else return :cannot_filter(name, suggest(name, schema, access.filterable))
+
       if has_operands_of(test, kind) { none } else { :wrong_type(name, kind) }
     }
     :all_of(parts) | :any_of(parts) =>
@@ -123,7 +123,10 @@ spec fn leftmost(faults: [Refusal?]) -> Refusal? {
 
 pub spec fn sort_fault(keys: [SortKey], schema: Schema, access: Access) -> Refusal? {
   key = try keys.first()
-  if not is_sortable(key.field, schema, access) { return :cannot_sort(key.field) }
+  if not is_sortable(key.field, schema, access) {
+    return :cannot_sort(key.field, suggest(key.field, schema, access.sortable))
+  }
+
   sort_fault(keys[1..], schema, access)
 }
 
@@ -153,7 +156,7 @@ pub fn check_request(request: Request, schema: Schema, access: Access, limits: L
       == sort_fault(request.sort[at..], schema, access)
 
     if not access.sortable.has(key.field) or not schema.has(key.field) {
-      fail :cannot_sort(key.field)
+      fail :cannot_sort(key.field, suggest(key.field, schema, access.sortable))
     }
   }
 
@@ -169,9 +172,12 @@ fn check_filter(filter: Filter, schema: Schema, access: Access) fails Refusal {
   match filter {
     :field(name, test) => {
       // Access comes first, or the refusal would give away a forbidden field's type.
-      if not access.filterable.has(name) { fail :cannot_filter(name) }
-      field = schema.get(name) else fail :cannot_filter(name)
-      if not suits(test, field.kind) { fail :wrong_type(name, field.kind) }
+      if not access.filterable.has(name) or not schema.has(name) {
+        fail :cannot_filter(name, suggest(name, schema, access.filterable))
+      }
+
+      kind = schema[name].kind
+      if not suits(test, kind) { fail :wrong_type(name, kind) }
     }
     :all_of(parts) | :any_of(parts) => for part in parts { check_filter(part, schema, access) }
     :negation(inner) => check_filter(inner, schema, access)

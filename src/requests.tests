@@ -28,19 +28,21 @@ test "a forbidden field looks just like one that doesn't exist" (test: Test) {
   name = each("salary", "bonus", "ghost", "Name", "")
   request = Request { filter: :field(name, test) }
   roomy = Limits { max_values: 1 << 40, max_text_bytes: 1 << 40 }
-  expect check_request(request, schema, access, roomy) fails :cannot_filter(field) and field == name
+  expect check_request(request, schema, access, roomy) fails :cannot_filter(field, suggestion)
+    and field == name
+    and suggestion == if name == "Name" { "name" } else { none }
 }
 
 test "a forbidden field is found even where it couldn't affect the answer" {
   hidden = Filter.negation(:field("salary", :is_missing))
-  expect check_only(:all_of([:any_of([]), :any_of([hidden])])) fails :cannot_filter("salary")
+  expect check_only(:all_of([:any_of([]), :any_of([hidden])])) fails :cannot_filter("salary", none)
 }
 
 test "sorting needs a permission of its own" {
   name = each("age", "salary", "bonus", "ghost")
   key = SortKey { field: name, order: each(sorting.Order.all) }
   request = Request { sort: [SortKey { field: "name" }, key] }
-  expect try_request(request) fails :cannot_sort(refused) and refused == name
+  expect try_request(request) fails :cannot_sort(refused, none) and refused == name
 }
 
 test "a test has to suit its field's type" {
@@ -95,9 +97,9 @@ test "only the first fault is reported" {
   expect try_faulty(parts, sort) fails :too_complex(:max_sort_keys, 8)
   sort.truncate(3)
   expect try_faulty(parts, sort) fails :wrong_type("age", :int)
-  expect try_faulty(parts[1..], sort) fails :cannot_filter("salary")
-  expect try_faulty([], sort) fails :cannot_sort("age")
-  expect try_faulty([], sort[2..]) fails :cannot_sort("bonus")
+  expect try_faulty(parts[1..], sort) fails :cannot_filter("salary", none)
+  expect try_faulty([], sort) fails :cannot_sort("age", none)
+  expect try_faulty([], sort[2..]) fails :cannot_sort("bonus", none)
   expect try_faulty([], []) fails :negative_limit
 }
 
@@ -108,8 +110,8 @@ fn try_faulty(parts: List<Filter>, sort: List<SortKey>) {
 fn message(refusal: Refusal) -> Text { "{refusal}" }
 
 test message {
-  :cannot_filter("age")         => `can't filter by "age"`
-  :cannot_sort("age")           => `can't sort by "age"`
+  :cannot_filter("age", none)   => `can't filter by "age"`
+  :cannot_sort("age", none)     => `can't sort by "age"`
   :wrong_type("age", :int)      => `the test doesn't suit "age", whose type is int`
   :negative_limit               => "the row limit can't be negative"
   :too_complex(:max_nodes, 100) => "the request is too complex, since max_nodes is 100"

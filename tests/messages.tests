@@ -27,7 +27,7 @@ fn message(request: Request, fields: Schema = schema) -> Text { "{refusal_of(req
 test "a name can't end its quotes or its line, and the refusal still holds it" {
   request = filtering("a\"\r\nb")
   expect message(request) == `can't filter by "a\"\u000d\u000ab"`
-  expect refusal_of(request) == :cannot_filter("a\"\r\nb")
+  expect refusal_of(request) == :cannot_filter("a\"\r\nb", none)
 }
 
 test "a name can't drive a terminal or reorder text, but keeps its letters and its markup" {
@@ -43,7 +43,7 @@ test "a longer name is cut after 64 characters, and the refusal still holds it" 
   printed = message(filtering(name))
   expect printed.size == 85
   expect printed == `can't filter by "` + "x".repeat(64) + `..."`
-  expect refusal_of(filtering(name)) == :cannot_filter(name)
+  expect refusal_of(filtering(name)) == :cannot_filter(name, none)
 }
 
 test "a name is cut by its characters, before they're escaped" {
@@ -55,7 +55,7 @@ test "a field is looked up by its whole name" {
   expect pushdown.plan(filtering(long_name, :less(:int(5))), schema, access, source) succeeds
   expect message(filtering(long_name, :equal(:text("5"))))
     == `the test doesn't suit "` + "k".repeat(64) + `...", whose type is int`
-  expect refusal_of(filtering("k".repeat(71))) == :cannot_filter("k".repeat(71))
+  expect refusal_of(filtering("k".repeat(71))) == :cannot_filter("k".repeat(71), long_name)
 }
 
 test "a forbidden field's name is shown just as an unknown one's is" {
@@ -63,11 +63,45 @@ test "a forbidden field's name is shown just as an unknown one's is" {
   expect message(filtering("pay\trate"), fields) == `can't filter by "pay\u0009rate"`
 }
 
+// The refusal for a name that's one slip from the only field.
+fn misspelling(name: Str, field: Str, is_sort: Bool = false) -> Refusal {
+  fields = Schema.of_pairs([(field, Field { kind: :int })])
+  allowed = Access { filterable: Set.of(fields.keys()), sortable: Set.of(fields.keys()) }
+  request = if is_sort { sorting(name) } else { filtering(name) }
+  _ = pushdown.plan(request, fields, allowed, source) catch refusal { return refusal }
+  panic("the request should be refused")
+}
+
+test "a suggestion is escaped and cut just as the client's name is" {
+  refusal = misspelling("a\"b", "a\"\nb")
+  expect "{refusal}" == `can't filter by "a\"b"; did you mean "a\"\u000ab"?`
+  expect refusal == :cannot_filter("a\"b", "a\"\nb")
+
+  cut = `"` + "k".repeat(64) + `..."`
+  expect message(filtering("k".repeat(71))) == "can't filter by {cut}; did you mean {cut}?"
+}
+
+test "a suggestion is printed if the message then has 500 bytes, but not if it has 501" {
+  (is_sort, start, padding) =
+    each((false, "can't filter by ", "aaaa"), (true, "can't sort by ", "aaaaa"))
+  name = "😀".repeat(57) + padding
+  fitting = "{misspelling(name, name[..name.size - 1] + "b", is_sort)}"
+  expect fitting.size == 500 and fitting.ends_with(`ab"?`)
+  expect "{misspelling(name, name + "b", is_sort)}" == "{start}\"{name}\""
+}
+
+test "the refusal still holds a suggestion that's too long to print" {
+  (char, shown) = each(("😀", "😀"), ("\n", `\u000a`))
+  refusal = misspelling(char.repeat(65), char.repeat(66))
+  expect "{refusal}" == `can't filter by "` + shown.repeat(64) + `..."`
+  expect refusal == :cannot_filter(char.repeat(65), char.repeat(66))
+}
+
 // Each refusal that has a name, with the words that go before and after it.
 fn refusals_naming(name: Str) -> List<(Refusal, Text, Text)> {
   [
-    (:cannot_filter(name), "can't filter by ", ""),
-    (:cannot_sort(name), "can't sort by ", ""),
+    (:cannot_filter(name, none), "can't filter by ", ""),
+    (:cannot_sort(name, none), "can't sort by ", ""),
     (:wrong_type(name, :float), "the test doesn't suit ", ", whose type is float"),
   ]
 }
@@ -88,7 +122,7 @@ test "every character is shown as it is, apart from those that have to be escape
   var changed = List<Int>()
   for code in 0..=0x10_ffff {
     char = Char.of(u32(code)) else continue
-    printed = "{Refusal.cannot_sort("{char}")}"
+    printed = "{Refusal.cannot_sort("{char}", none)}"
     if printed == "can't sort by \"{char}\"" { continue }
 
     changed.push(code)

@@ -107,7 +107,7 @@ test "a source with no limits of its own isn't given one" {
 }
 
 test "a request is checked before it's planned" {
-  expect plan(Request { sort: [SortKey { field: "cost" }] }) fails :cannot_sort("cost")
+  expect plan(Request { sort: [SortKey { field: "cost" }] }) fails :cannot_sort("cost", none)
 }
 
 test "the two stages give the model's answer" (seed: u64) {
@@ -155,7 +155,7 @@ test "neither stage reads a forbidden field" (seed: u64) {
     narrow,
     samples.random_source(edit rng),
   ) catch refusal {
-    expect refusal == :cannot_filter(hidden) or refusal == :cannot_sort(hidden)
+    expect refusal == :cannot_filter(hidden, none) or refusal == :cannot_sort(hidden, none)
     return
   }
 
