@@ -1,6 +1,6 @@
 // What a client can find out about the fields that are forbidden to it.
 
-import pushdown { Access, Field, Kind, Request, Schema, Source, Stage }
+import pushdown { Access, Field, Kind, Request, Schema, SortKey, Source, Stage }
 import random
 import ./samples { access, field_names, schema }
 
@@ -93,4 +93,44 @@ test "a position has no field that lacks either permission" (seed: u64) {
     :planned(source, local) => expect not (source.fields() + local.fields()).has(hidden)
     :refused(_) => expect request.sort.any(key => key.field == hidden)
   }
+}
+
+fn printed(request: Request, names: List<Text>, allowed: Access) -> Text {
+  fields = Map.of(names, name => (name, Field { kind: :int, is_unique: true }))
+  match outcome(request, fields, allowed, Source { columns: Map() }) {
+    :planned(_, _) => "accepted"
+    :refused(message) => message
+  }
+}
+
+fn filtering(name: Str) -> Request { Request { filter: :field(name, :is_present) } }
+fn sorting(name: Str) -> Request { Request { sort: [SortKey { field: name }] } }
+
+test "a forbidden field isn't suggested, and doesn't hide one that's allowed" {
+  names: List<Text> = each(["cost", "price", "prize"], ["prize"])
+  narrow = Access { filterable: Set.of(["prize"]), sortable: Set.of(["prize"]) }
+  for name in ["cost", "Cost", "cots"] {
+    expect printed(filtering(name), names, narrow) == "can't filter by \"{name}\""
+    expect printed(sorting(name), names, narrow) == "can't sort by \"{name}\""
+  }
+
+  for name in ["price", "PRICE", "prise"] {
+    hint = "\"{name}\"; did you mean \"prize\"?"
+    expect printed(filtering(name), names, narrow) == "can't filter by {hint}"
+    expect printed(sorting(name), names, narrow) == "can't sort by {hint}"
+  }
+}
+
+test "a filter and a sort are each offered their own fields, and paging's refusal offers none" {
+  names: List<Text> = ["price", "prize"]
+  narrow = Access { filterable: Set.of(["price"]), sortable: Set.of(["prize"]) }
+  expect printed(filtering("prize"), names, narrow)
+    == `can't filter by "prize"; did you mean "price"?`
+  expect printed(sorting("price"), names, narrow) == `can't sort by "price"; did you mean "prize"?`
+
+  paged = Request { limit: 1, after: [] }
+  expect printed(Request { ..paged, sort: sorting("price").sort }, names, narrow)
+    == `can't sort by "price"; did you mean "prize"?`
+  expect printed(Request { ..paged, sort: sorting("prize").sort }, names, narrow)
+    == `can't filter by "prize"`
 }
