@@ -87,6 +87,33 @@ fn try_long_position(source: Source) -> Duration {
   took
 }
 
+// Nor do they cover a name, which is looked for here among a thousand short fields and a long one.
+fn try_misspelling(name: Str, wanted: Text?) -> Duration {
+  names = List.filled_by(1000, i => "f{i}") + ["y".repeat(1_000_000)]
+  fields = Map.of(names, field => (field, Field { kind: :int }))
+  allowed = Access { filterable: Set.of(names), sortable: Set() }
+  request = Request { filter: :field(name, :is_present) }
+  start = Clock.monotonic()
+  _ = pushdown.plan(request, fields, allowed, Source { columns: Map() }) catch refusal {
+    if "{refusal}".size > 500 or refusal != :cannot_filter(name, wanted) {
+      panic("the refusal is wrong")
+    }
+
+    return Clock.monotonic() - start
+  }
+
+  panic("the request should be refused")
+}
+
+// These take some milliseconds, and have to take less than a second.
+fn are_misspellings_prompt() -> Bool {
+  took = try_misspelling("f1000", "f100")
+    + try_misspelling("x".repeat(5_000_000), none)
+    + try_misspelling("Y".repeat(999_999), "y".repeat(1_000_000))
+  Console.print("misspelled names: {took}")
+  took <= 1s
+}
+
 fn sources() -> List<Source> {
   operator_lists: List<List<Operator>> = [
     [],
@@ -108,6 +135,7 @@ fn is_prompt<E>(name: Str, plan_for: fn(Source) -> Duration fails E) -> Bool {
 }
 
 fn main() -> u8 {
+  if not are_misspellings_prompt() { return 1 }
   for case in cases() {
     if not is_prompt(case.name, source => try_case(case, source)) { return 1 }
   }
