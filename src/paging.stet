@@ -50,6 +50,10 @@ pub fn check_paging(request: Request, position: [Value?], schema: Schema, access
 
   claim if succeeds { paging_fault(request, schema, access) is none }
   claim if fails refusal { paging_fault(request, schema, access) == refusal }
+  claim if fails refusal {
+    refusal is not :cannot_filter(_, some(_)) | :cannot_sort(_, _)
+  }
+
   claim if succeeds { is_paging_for(result, request, schema, access) }
   claim if succeeds {
     position.size == 0 or suits_sort(position, result.keys, schema)

@@ -10,7 +10,7 @@ import ./paging {
 import ./positions { after, has_sort_values, lies_after }
 import ./predicates { Predicate, conjunction, holds }
 import ./refusals { Refusal }
-import ./requests { Request, check_request, first_fault, is_acceptable }
+import ./requests { Request, check_request, first_fault, has_sound_suggestion, is_acceptable }
 import ./schemas { Access, Schema, has_required_fields }
 import ./sorting { SortKey, precedes }
 import ./source_order { sort_alike, source_keys }
@@ -143,6 +143,7 @@ pub fn plan(
     == (is_acceptable(request, schema, access, limits)
       and paging_fault(request, schema, access) is none)
   claim if fails :wrong_type(field, _) { access.filterable.has(field) }
+  claim if fails refusal { has_sound_suggestion(refusal, schema, access) }
   claim if check_complexity(request.filter, limits) fails refusal { fails refusal }
   claim if succeeds { first_fault(request, schema, access, limits) is none }
   claim if fails refusal {

@@ -44,9 +44,16 @@ pub const max_message_bytes = 500
 
 // Two long names may not fit in one message, and then it goes without the suggestion.
 fn suggesting(message: Str, suggestion: read Text?) -> Text {
+  proved require is_plain_line(message)
+
+  claim is_plain_line(result)
+  claim result.size <= max(message.size, max_message_bytes)
+
   field = suggestion else return message
-  longer = "{message}; did you mean {quoted(field)}?"
-  if longer.size <= max_message_bytes { longer } else { message }
+  question = "; did you mean {quoted(field)}?"
+  prove is_plain_line(question)
+  proof utf8_chars_join(message, question)
+  if message.size + question.size <= max_message_bytes { message + question } else { message }
 }
 
 const max_shown_chars = 64

@@ -7,7 +7,7 @@ import ./positions { Position }
 import ./refusals { Refusal, max_message_bytes }
 import ./schemas { Access, Schema, filterable_kind, has_operands_of, is_sortable, suits }
 import ./sorting { SortKey }
-import ./suggestions { suggest }
+import ./suggestions { is_near, suggest }
 
 // A request is paged if it has `after`. An empty position asks for the first page.
 pub data Request {
@@ -130,10 +130,21 @@ pub spec fn sort_fault(keys: [SortKey], schema: Schema, access: Access) -> Refus
   sort_fault(keys[1..], schema, access)
 }
 
+// Whether any suggestion is a real field that's near the client's name, and that it may use there.
+pub spec fn has_sound_suggestion(refusal: Refusal, schema: Schema, access: Access) -> Bool {
+  match refusal {
+    :cannot_filter(name, some(field)) =>
+      filterable_kind(field, schema, access) is not none and is_near(name, field)
+    :cannot_sort(name, some(field)) => is_sortable(field, schema, access) and is_near(name, field)
+    else => true
+  }
+}
+
 pub fn check_request(request: Request, schema: Schema, access: Access, limits: Limits)
     fails Refusal {
   claim succeeds == is_acceptable(request, schema, access, limits)
   claim if fails :wrong_type(field, _) { access.filterable.has(field) }
+  claim if fails refusal { has_sound_suggestion(refusal, schema, access) }
   claim if check_complexity(request.filter, limits) fails refusal { fails refusal }
   claim if succeeds { first_fault(request, schema, access, limits) is none }
   claim if fails refusal {
@@ -166,6 +177,7 @@ pub fn check_request(request: Request, schema: Schema, access: Access, limits: L
 fn check_filter(filter: Filter, schema: Schema, access: Access) fails Refusal {
   claim succeeds == (is_permitted(filter, access) and is_well_typed(filter, schema))
   claim if fails :wrong_type(field, _) { access.filterable.has(field) }
+  claim if fails refusal { has_sound_suggestion(refusal, schema, access) }
   claim if succeeds { filter_fault(filter, schema, access) is none }
   claim if fails refusal { filter_fault(filter, schema, access) == refusal }
 
