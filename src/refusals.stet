@@ -52,7 +52,6 @@ fn suggesting(message: Str, suggestion: read Text?) -> Text {
   field = suggestion else return message
   question = "; did you mean {quoted(field)}?"
   prove is_plain_line(question)
-  proof utf8_chars_join(message, question)
   if message.size + question.size <= max_message_bytes { message + question } else { message }
 }
 
