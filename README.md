@@ -107,6 +107,30 @@ The `Refusal` itself holds the whole name, just as the client wrote it, for your
 
 `Request.from_json` refuses a body with a `json.Error`, which also prints as one line of at most 500 bytes. If it would be longer, it shows only the end of the path to the mistake. Its `path` and `public_message()` aren't shortened, and may have the client's own text.
 
+### Suggestions
+A client that misspells a field's name is still refused, but is pointed to the right spelling:
+```text
+can't filter by "titel"; did you mean "title"?
+can't sort by "Price"; did you mean "price"?
+```
+Names are compared by characters (code points), with A to Z taken as a to z. A field is **near** the client's name if the two are then:
+1. the same, or
+2. one slip apart, where the client's name has at least three characters. A slip is one character added, dropped or replaced, or two neighbours swapped.
+
+One field at most is suggested. The first kind is preferred to the second, and then the first by its name's bytes. A filter is only offered a field that the client may filter by, and a sort one that it may sort by, so a forbidden field is never suggested. Paging's four refusals have no suggestion.
+
+The suggested name is quoted in the same way as the client's. If that would take the message past 500 bytes, the message leaves the suggestion out. The `Refusal` always holds its whole name, so a form can offer the correction:
+```stet
+import local/pushdown { Refusal }
+
+fn correction(refusal: Refusal) -> Text? {
+  match refusal {
+    :cannot_filter(_, suggestion) | :cannot_sort(_, suggestion) => suggestion
+    else => none
+  }
+}
+```
+
 ## What the source is given
 | If the request has | And the source has | The source gets | Left to do |
 |-|-|-|-|
@@ -144,8 +168,9 @@ To stream records, test each with `plan.local.filter.matches(record)`, and apply
 - The source gets no row limit while filtering or sorting is left, and only one of the stages sorts.
 - A request is accepted exactly when it's within the limits, its fields exist and are permitted, each of its values is of its field's kind, its row limit isn't negative, and if it's paged, it has none of paging's four faults.
 - A request that's too complex is refused with a limit that it really passes, and that limit's value. Any other refusal is for the first fault, in the order that NOTES.md gives.
+- A suggestion is a field of the schema that's near the client's name, and that the client may use in that place. A `Refusal` for an unknown or forbidden name has one whenever there's such a field, and it's the one that the rule above prefers. Paging's four refusals never have one.
 - A field that a client may not filter by has no effect on which records its filter selects, and one that it may not sort by has no effect on how its sort compares them.
-- Whether a request is refused, and which `Refusal` it gets, doesn't depend on whether a forbidden field exists, on its type, on whether it's required or unique, or on what the source can do.
+- Whether a request is refused, and which `Refusal` it gets, suggestion included, doesn't depend on whether a forbidden field exists, on its type, on whether it's required or unique, or on what the source can do.
 - A printed `Refusal` has at most 500 bytes, and none of the characters that are listed above as written with `\u`, so it's one line.
 - The source is only asked for the operators and orders that it lists for each field, for no more sort keys than it allows, and for an `or` or a limit only if it has them. It gets no empty list or group.
 - Once negations are moved down to the tests, the source's filter is at least as strong as the request's with each unsupported test taken as true. For a source with no `or`, each `or` is taken as true as well, but the source still enforces any supported test that's written in every branch.
@@ -160,9 +185,9 @@ The proofs start from a `Request` and end at a `Plan`, the rows that its local s
 - How much of a position the source is given, including the bound on the first key, and that it needs no test for missing values where there can't be any.
 - Whole runs from the first page to the last, with each position sent back in a request's JSON. The proofs are about one page and the next.
 - That records which tie stay in the source's order, and that a value of the wrong kind is sorted apart from the others.
-- The defaults, reading JSON, and the wording of refusals, including where a name is cut and how each character is written.
+- The defaults, reading JSON, and the wording of refusals, including where a name is cut, how each character is written, and when a suggestion is printed.
 - That a JSON error prints as one short line.
-- That the deepest filter allowed fits on the stack, and that planning ends promptly. The slowest requests that we found within the default limits, which hold a megabyte of texts, take about half a second, and a position with 8 MB of them takes less. test/largest.stet runs them.
+- That the deepest filter allowed fits on the stack, and that planning ends promptly. The slowest requests that we found within the default limits, which hold a megabyte of texts, take about half a second, and a position with 8 MB of them takes less. Looking for a suggestion for a name of 5 MB, among 1,000 fields, takes some milliseconds. test/largest.stet runs them.
 
 The tests also run random requests and sources against a plain model, in tests/model.tests. Nothing checks whether the time that a call takes gives away a forbidden field.
 
