@@ -46,7 +46,7 @@ pub fn suggest(name: Str, schema: Schema, allowed: Set<Text>) -> Text? {
     }
   }
 
-  // No limit covers a name, so a long one is only read this once.
+  // No limit covers a name, so it's only compared with the fields that are about as long.
   length = name.char_count()
   candidates = allowed.keys().filter(field => {
     schema.has(field) and (field.char_count() - length).abs() <= 1
