@@ -158,26 +158,38 @@ The source sorts if it supports all of the keys, and otherwise doesn't sort at a
 To stream records, test each with `plan.local.filter.matches(record)`, and apply the local sort and limit yourself.
 
 ## What's proved
-- `plan`, `Plan.page` and `Stage.run` always end, and never panic unless they run out of stack or memory. The rest of this list is about the calls that don't.
-- For a request with no `after`, the source's filter and the local one together select exactly the records that the request's filter does, with missing values or without.
-- Running the local stage on the source's answer then gives the first rows of those records in the requested order, however the source breaks ties. This assumes that the source does its stage correctly, and that no record lacks a required field. `Plan.page` gives the same rows, and no next position.
-- For a paged request, `Plan.page` gives the first `limit` selected records after the position, in the full sort. It gives the last one's position exactly when more follow. This also assumes that each record's sort values are of their fields' kinds.
-- If unique fields really are unique, each record that was still to come is either on the page or after its position, and never both. No record that was behind the previous position is after the new one. Being after a position depends only on a record's own values, so none is skipped or repeated when others are added or removed.
-- A position that was given out is never refused with the same request, and what `json.encode` writes for one reads back as the same position.
-- The full sort is as described above. The client may both filter and sort by each field of a position, and the local stage lists them all.
-- The source gets no row limit while filtering or sorting is left, and only one of the stages sorts.
-- A request is accepted exactly when it's within the limits, its fields exist and are permitted, each of its values is of its field's kind, its row limit isn't negative, and if it's paged, it has none of paging's four faults.
-- A request that's too complex is refused with a limit that it really passes, and that limit's value. Any other refusal is for the first fault, in the order that NOTES.md gives.
-- A suggestion is a field of the schema that's near the client's name, and that the client may use in that place. A `Refusal` for an unknown or forbidden name has one whenever there's such a field, and it's the one that the rule above prefers. Paging's four refusals never have one.
-- A field that a client may not filter by has no effect on which records its filter selects, and one that it may not sort by has no effect on how its sort compares them.
-- Whether a request is refused, and which `Refusal` it gets, suggestion included, doesn't depend on whether a forbidden field exists, on its type, on whether it's required or unique, or on what the source can do.
-- A printed `Refusal` has at most 500 bytes, and none of the characters that are listed above as written with `\u`, so it's one line.
-- The source is only asked for the operators and orders that it lists for each field, for no more sort keys than it allows, and for an `or` or a limit only if it has them. It gets no empty list or group.
-- Once negations are moved down to the tests, the source's filter is at least as strong as the request's with each unsupported test taken as true. For a source with no `or`, each `or` is taken as true as well, but the source still enforces any supported test that's written in every branch.
-- If the source supports the whole filter, no filtering is left, unless there's a position to test. It gets any sort that it supports, which for a paged request is the full sort. It gets the limit if it has limits and nothing else is left, and for a paged request that's one more, up to the largest int.
-- `Stage.fields` lists exactly the fields that a stage's filter and sort name, and those of the position. A record's other fields have no effect on whether the stage selects it, or on how it compares with others.
+`plan`, `Plan.page` and `Stage.run` always end, and never panic unless they run out of stack or memory. The rules below are about the calls that finish.
 
-The proofs start from a `Request` and end at a `Plan`, the rows that its local stage returns, a `Page`, or a printed `Refusal`. They can't tell whether your `Schema`, `Access` and `Source` are true, or whether your query does what its stage says.
+The proofs start from a `Request`, and not from its JSON. They assume that your `Schema`, `Access` and `Source` are true, and that your query does just what the source's stage says. So no record may lack a required field. For paging, a record's sort values have to be of their fields' kinds, and a unique field's values have to differ.
+
+**The records that you get**
+- For a request that isn't paged, the two stages together select exactly the records that its filter does, even when values are missing.
+- You get the first `limit` of those records, in the requested order, however the source breaks ties. `Plan.page` gives the same rows as the local stage, and no next position.
+- The source gets no row limit while filtering or sorting is left, and only one of the stages sorts.
+- `Stage.fields` lists exactly the fields of a stage's filter and sort, and those of the position. No other field affects whether the stage selects a record, or how it compares two.
+
+**Paging**
+- A page has the first `limit` selected records after the position, in the full sort that's described above. It has the last one's position exactly when more follow.
+- From one page to the next, no record is skipped or repeated, even if others are added or removed. That doesn't cover a record whose own sort values change.
+- A position that was given out is never refused with the same request. What `json.encode` writes for it, `json.try_decode` reads back exactly. Reading it as part of a request's body is only tested.
+- The client may both filter and sort by each field of a position, and the local stage lists them all.
+
+**Refusals**
+- A request is accepted exactly when it's within the limits, its fields exist and are permitted, each of its values is of its field's kind, its row limit isn't negative, and if it's paged, it has none of paging's four faults.
+- A request that's too complex is told a limit that it really exceeds, and that limit's value. Any other refusal is for the first fault, in the order that NOTES.md gives.
+- A suggestion is a real field that's near the client's name, and that the client may use in that place. It's the one that the rule above prefers. A `Refusal` of a field's name holds one whenever there is one, except that paging's four refusals never do.
+- A printed `Refusal` is one line of at most 500 bytes, with none of the characters that are listed above as written with `\u`. That doesn't cover a JSON error.
+
+**Forbidden fields**
+- A field that a client may not filter by has no effect on which records its filter selects. One that it may not sort by has no effect on how its sort compares them. That doesn't cover the source's own order for ties, or hide the field in the records that you return.
+- Whether a request is refused, and which `Refusal` and suggestion it gets, doesn't depend on whether a forbidden field exists, on its type, or on whether it's required or unique. Nor does it depend on what the source can do.
+
+**What the source is given**
+- It's only asked for the operators and orders that it lists for each field, for no more sort keys than it allows, and for an `or` or a limit only if it has them. It gets no empty list or group.
+- It drops at least the records that the client's filter would if every test that the source lacks were passed. A negated test counts as its opposite, such as `at_least` for `less`. A source with no `or` may let a whole `or` pass, but still enforces any test that it supports and that's written in every branch.
+- If it supports the whole filter, no filtering is left, unless there's a position to test.
+- If it supports the sort, which for a paged request is the full sort, no sorting is left.
+- If it has row limits and nothing else is left, it gets the limit. For a paged request it gets one more, up to the largest int.
 
 ## What's only tested
 - That the rewrites in the table, and others like them, are found, and that a source's order stands in for one that puts missing values elsewhere. Any that's used is proved to be safe, but the result isn't always the strongest filter that logic would allow.
