@@ -5,6 +5,7 @@ import pushdown {
   Access, Column, Field, Filter, Kind, Limits, Operator, Order, Page, Plan, Position, Record,
   Request, Schema, SchemaMismatch, SortKey, Source, Value,
 }
+import ./browser { through_doubles }
 
 const unique = Field { kind: :int, is_unique: true }
 const schema = Schema.of_pairs([("id", unique), ("price", Field { kind: :int })])
@@ -209,6 +210,28 @@ test "a position comes back from JSON exactly, and doesn't count toward the limi
   })
 
   expect pages.map(page => ids(page.records)) == ["3", "2", "1"]
+}
+
+const first_large_id = 1_800_000_000_000_000_000
+const large_items: List<Record> = [1, 100, 200, 230, 250, 300].map(n => item(first_large_id + n, 1))
+
+fn three_large_items(after: Str, source: Source) -> Page {
+  serve(plan(Request.from_json(`{"limit": 3, "after": ` + after + "}"), source), large_items)
+}
+
+test "a browser gets every record, even if the ids have 19 digits" {
+  source = each(able, unable)
+  first = three_large_items("[]", source)
+  expect ids(first.records) == ids(large_items[..3])
+
+  next = first.next else panic("more records follow")
+  second = three_large_items(through_doubles(json.encode(next)), source)
+  expect shown(second) == ids(large_items[3..])
+}
+
+test "a position with a large plain number is read exactly" {
+  page = three_large_items(`[{"int":1800000000000000200}]`, each(able, unable))
+  expect shown(page) == ids(large_items[3..])
 }
 
 test "a selected record that can't have a position is reported, wherever it's sorted" {
