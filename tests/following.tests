@@ -3,14 +3,16 @@
 import json
 import pushdown { Page, Position, Record, Request, Source, Value }
 import random { Rng }
+import ./browser { through_doubles }
 import ./model
 import ./samples { access, paged_schema }
 
-// The source keeps its records in no order, and returns just the fields that it's told to.
+// The request comes from a browser. The source keeps its records in no order, and returns just the
+// fields that it's told to.
 fn serve(edit rng: Rng, request: Request, source: Source, take stored: List<Record>) -> Page {
   rng.shuffle(edit stored)
-  divided =
-    pushdown.plan(Request.from_json(json.encode_deep(request)), paged_schema, access, source)
+  body = through_doubles(json.encode_deep(request))
+  divided = pushdown.plan(Request.from_json(body), paged_schema, access, source)
   needed = divided.local.fields()
   var fetched = divided.source.run(stored)
   for edit record in fetched { record.retain((name, _) => needed.has(name)) }
@@ -65,4 +67,19 @@ test "any position reads back from JSON" (position: Position) {
   written = json.encode(position)
   read_back = Request.from_json(`{"after": ` + written + "}").after else panic("it's paged")
   expect read_back == position and json.encode(read_back) == written
+}
+
+test "any position reads back through a browser" (position: Position) {
+  written = through_doubles(json.encode(position))
+  expect Request.from_json(`{"after": ` + written + "}").after == position
+}
+
+test "a record's values read back through a browser, whatever their size" (seed: u64) {
+  var rng = random.new(seed)
+  for bits in 0..63 {
+    n = (1 << bits) + rng.below(1 << bits)
+    values: List<Value> = [:int(n), :int(-n), :float(F64(n)), :float(1.0 / F64(n))]
+    record = Map.of(values, value => ("{value}", value))
+    expect json.decode<Record>(through_doubles(json.encode(record))) == record
+  }
 }
