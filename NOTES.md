@@ -30,7 +30,7 @@
    skipped or repeated. This needs the sort's values to be as the schema says, and getting a page
    fails if it sees one that isn't.
 9. I get a next position exactly when more selected records follow, and it reads back exactly from
-   JSON.
+   JSON, even through a client that reads numbers as doubles.
 10. A suggestion is always a real field that's near the name I typed.
 11. Nothing is corrected for me. A suggestion never changes whether my request is refused, or the plan
     that it gets.
@@ -63,6 +63,7 @@
   read, with a JSON error.
 - JSON with an unknown or repeated name is refused, and so is a null anywhere but in `limit` or as an
   entry of a position.
+- A request's `limit` isn't a value, so it's always a JSON number, however large it is.
 - A time in JSON needs a time zone. A leap second is read as the second after it.
 - A time is a whole number of microseconds, so in JSON `less` than `00:00:00.0000005Z` leaves out a
   record at `00:00:00Z`, and `equal` selects it.

@@ -45,6 +45,7 @@ The store is asked for `price <= 19`, sorted by price, with no limit. The local 
 - A **filter** is a `field` with a test, or an `all_of`, `any_of` or `negation` of other filters.
 - The **tests** are `equal`, `less`, `at_most`, `greater`, `at_least`, `one_of`, `starts_with`, `contains`, `not_equal`, `not_one_of`, `not_starts_with`, `not_contains`, `is_missing` and `is_present`.
 - A **value** is a `bool`, `int`, finite `float`, `text` or `time`, and has to be of its field's kind. Texts compare by their bytes. A time is a whole number of microseconds. Further digits in JSON are dropped, and are never rounded up or refused.
+- **A large int is written as text,** as in `{"big_int": "1800000000000000200"}`, since a browser would round it as a number. That's how the package writes every int value beyond ±9007199254740991, in a position, a filter or a record. It's still an `int`, and both forms are accepted wherever an int value is, whatever its size. The text is decimal digits with an optional sign, and has to fit in 64 bits.
 - **Missing values** work as in SQL. Neither `price < 5` nor its negation selects a record with no price. Each sort key says whether such records go first or last.
 - **Complexity** is limited by `plan`'s last argument. `Limits {}` allows 16 levels, 100 nodes, 1000 values, 1000 bytes in each text, and 8 sort keys.
 
@@ -196,6 +197,7 @@ The proofs start from a `Request`, and not from its JSON. They assume that your 
 - That the source is only sent values of its fields' kinds, that neither stage names a forbidden field, and that an accepted request gets the same plan whether a forbidden field exists or not.
 - How much of a position the source is given, including the bound on the first key, and that it needs no test for missing values where there can't be any.
 - Whole runs from the first page to the last, with each position sent back in a request's JSON. The proofs are about one page and the next.
+- That a position survives a client that holds JSON numbers as doubles, and which ints are written as text.
 - That records which tie stay in the source's order, and that a value of the wrong kind is sorted apart from the others.
 - The defaults, reading JSON, and the wording of refusals, including where a name is cut, how each character is written, and when a suggestion is printed.
 - That a JSON error prints as one short line.

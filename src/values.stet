@@ -12,6 +12,46 @@ pub type Value = bool(Bool) | int(Int) | float(Finite) | text(Text) | time(Momen
 // This lets a service write a position.
 pub Value is Json
 
+// A browser holds each JSON number as a double, which rounds an int beyond this in either
+// direction.
+const max_safe_int = 9_007_199_254_740_991
+
+// So such an int is written as text. That has a case of its own, since Stet's binary format writes
+// this type too, and the ints that a service has saved in it have to stay readable.
+pub type WrittenValue =
+  | bool(Bool)
+  | int(Int)
+  | big_int(Text)
+  | float(Finite)
+  | text(Text)
+  | time(Moment)
+
+pub Value is StandIn {
+  is_lossless = true
+  rejection = "must be a whole number that fits in 64 bits"
+
+  fn stand_in(self) -> WrittenValue {
+    match self {
+      :bool(truth) => :bool(truth)
+      :int(n) => if -max_safe_int <= n <= max_safe_int { :int(n) } else { :big_int("{n}") }
+      :float(number) => :float(number)
+      :text(text) => :text(text)
+      :time(moment) => :time(moment)
+    }
+  }
+
+  fn from_stand_in(take written: WrittenValue) -> Value? {
+    match take written {
+      :bool(truth) => :bool(truth)
+      :int(n) => :int(n)
+      :big_int(digits) => :int(try digits.to_int())
+      :float(number) => :float(number)
+      :text(text) => :text(text)
+      :time(moment) => :time(moment)
+    }
+  }
+}
+
 // A value is missing if the record has no entry for its field.
 pub type Record = Map<Text, Value>
 

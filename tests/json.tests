@@ -1,8 +1,11 @@
 // The JSON that clients send. It's written out here, since renaming a case would change it unseen.
 
+import bytes { Bytes }
+import codec
 import json
-import pushdown { Limits, Order, Record, Request, SortKey, Source, Test, Value }
+import pushdown { Limits, Order, Position, Record, Request, SortKey, Source, Test, Value }
 import random
+import ./browser { through_doubles }
 import ./samples { access, schema }
 
 fn with_filter(filter: Str) -> Text { `{"filter": ` + filter + "}" }
@@ -39,6 +42,8 @@ fn read_value(value: Str) -> Value {
 test read_value {
   `{"bool": true}`                           => :bool(true)
   `{"int": 9223372036854775807}`             => :int(Int.max_value())
+  `{"big_int": "-9223372036854775808"}`      => :int(Int.min_value())
+  `{"big_int": "4"}`                         => :int(4)
   `{"text": " \u00c9 "}`                     => :text(" É ")
   `{"time": "1970-01-01T02:00:01+02:00"}`    => :time(Moment.epoch() + 1s)
   `{"time": "1970-01-01T00:00:00.0000019Z"}` => :time(Moment.epoch() + 1us)
@@ -46,6 +51,39 @@ test read_value {
 
 expect read_value(`{"float": 2}`) == :float(2.0)
 expect read_value(`{"float": -0.25}`) == :float(-0.25)
+
+test "an int is written as text only if a double might round it" {
+  (n, written) = each(
+    (4, `[{"int":4}]`),
+    (9007199254740991, `[{"int":9007199254740991}]`),
+    (-9007199254740991, `[{"int":-9007199254740991}]`),
+    (9007199254740992, `[{"big_int":"9007199254740992"}]`),
+    (-9007199254740992, `[{"big_int":"-9007199254740992"}]`),
+    (9007199254740993, `[{"big_int":"9007199254740993"}]`),
+    (-9007199254740993, `[{"big_int":"-9007199254740993"}]`),
+    (Int.max_value(), `[{"big_int":"9223372036854775807"}]`),
+    (Int.min_value(), `[{"big_int":"-9223372036854775808"}]`),
+  )
+
+  position: Position = [:int(n)]
+  expect json.encode(position) == written
+  expect Request.from_json(`{"after": ` + through_doubles(written) + "}").after == position
+}
+
+test "a big_int's text has to be an int" {
+  text = each("x", "1.5", "9223372036854775808", "-9223372036854775809", "", " 1", "1e3")
+  expect "{error_from(`{"after": [{"big_int": "` + text + `"}]}`)}"
+    == `"after[0]": must be a whole number that fits in 64 bits`
+}
+
+data Bookmark is Bytes { p: Position }
+
+test "an int that was saved in the binary format as a number is read, whatever its size" {
+  saved =
+    codec.from_hex("81e3b663c1b7eb05c1b7eb1fc800b49376e2fa18c1d8f34161") else panic("it's hex")
+  expect bytes.try_decode<Bookmark>(saved)
+    == Bookmark { p: [:int(5), :int(1800000000000000200), :text("a")] }
+}
 
 fn time_value(time: Str) -> Text { `{"time": "` + time + `"}` }
 

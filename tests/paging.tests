@@ -234,6 +234,12 @@ test "a position with a large plain number is read exactly" {
   expect shown(page) == ids(large_items[3..])
 }
 
+test "a filter takes a large id as text" {
+  body = `{"filter": {"field": ["id", {"equal": {"big_int": "1800000000000000200"}}]}}`
+  divided = plan(Request.from_json(through_doubles(body)), each(able, unable))
+  expect ids(divided.local.run(divided.source.run(large_items))) == "1800000000000000200"
+}
+
 test "a selected record that can't have a position is reported, wherever it's sorted" {
   stray = Record.of_pairs([("id", :int(8)), ("price", each(Value.bool(true), Value.text("?")))])
   expect plan(by_price, unable).page(items + [stray]) fails SchemaMismatch { field: "price" }
