@@ -254,6 +254,40 @@ test "so is a unique field that wasn't fetched" {
     and "{mismatch}" == `a record's value for "id" isn't what the schema says`
 }
 
+const sharing_id: List<Record> = [item(1, 1), item(2, 5), item(2, 7), item(3, 1)]
+
+fn page_sharing_id(limit: Int, after: Position?, source: Source) -> Page {
+  divided = plan(Request { limit, after }, source)
+  divided.page(divided.source.run(sharing_id))
+}
+
+test "a page fails if it would lose a record that shares a unique value" {
+  source = each(able, unable)
+  expect page_sharing_id(2, at([]), source) fails mismatch
+    and "{mismatch}" == `a record's value for "id" isn't what the schema says`
+
+  expect shown(page_sharing_id(1, at([]), source)) == "1 [1]"
+  expect page_sharing_id(1, at([1]), source) fails SchemaMismatch { field: "id" }
+}
+
+test "a shared value that loses no record doesn't fail" {
+  expect pages_of(Request { limit: 3, after: [] }, sharing_id) == ["1 2 2 [2]", "3"]
+  expect shown(page_sharing_id(2, none, each(able, unable))) == "1 2"
+}
+
+test "two records that share a unique value only fail if they tie on every key" {
+  divided = plan(Request { ..by_price, limit: 1 }, each(able, unable))
+  price: Int? = each(some(5), none)
+  expect serve(divided, [item(2, price), item(2, price)]) fails SchemaMismatch { field: "id" }
+}
+
+test "two that differ by another key each get a page" {
+  request = Request { ..by_price, limit: 1 }
+  source = each(able, unable)
+  pages = follow(request, [item(2, 7), item(2, 5)], asked => plan(asked, source))
+  expect pages.map(page => page.records) == [[item(2, 5)], [item(2, 7)]]
+}
+
 test "a plan shows its full sort, and can be compared" {
   expect plan(by_price, able).paging?.keys == by_price.sort + [SortKey { field: "id" }]
   expect plan(by_price, able) == plan(by_price, able)
