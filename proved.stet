@@ -93,12 +93,13 @@ pub fn serve_page(
   proved require every record in stored { has_sort_values(record, paging.keys, schema) }
   proved require is_arranged(at_source, stored, divided.source)
 
-  claim succeeds
+  claim if has_unique_values(stored, schema) { succeeds }
   claim if succeeds {
     any due: [Record] {
       is_permutation(due, stored.filter(record => is_still_due(record, request, paging.keys)))
         and is_in_order(due, paging.keys)
         and is_page_of(result, due, paging.keys, paging.limit)
+        and leaves_none_behind(result, due, paging)
     }
   }
 
@@ -127,6 +128,13 @@ pub fn serve_page(
   page
 }
 
+// Whether each record that didn't fit on the page comes after its position.
+spec fn leaves_none_behind(page: Page, due: [Record], paging: Paging) -> Bool {
+  every i in paging.limit..due.size {
+    page.next is some(next) and lies_after(due[i], next, paging.keys)
+  }
+}
+
 // No record is skipped or repeated. Of those that were due, just the ones that weren't on the page
 // are due after its position. Nor is any that was already behind the client. Whether a record is
 // due doesn't depend on the others, so this holds whichever of them are added or removed.
@@ -142,7 +150,7 @@ pub proof fn next_position_skips_and_repeats_nothing(
   require is_paging_for(paging, request, schema, access)
   require every record in due { is_still_due(record, request, paging.keys) }
   require is_in_order(due, paging.keys), is_page_of(page, due, paging.keys, paging.limit)
-  require has_unique_values(due, schema)
+  require leaves_none_behind(page, due, paging)
   require page.next is not none, identical(following, Request { ..request, after: page.next })
 
   claim every i in 0..due.size {
@@ -154,16 +162,11 @@ pub proof fn next_position_skips_and_repeats_nothing(
   }
 
   last = due[paging.limit - 1]
-  prove has_unique_key(paging.keys, schema)
   if page.next is some(next) and request.after is some(position) {
     prove every record: Record {
       lies_after(record, next, paging.keys) == precedes(paging.keys, last, record)
     } by {
       after_its_position(record, last, next, paging.keys)
-    }
-
-    prove every i in paging.limit..due.size { precedes(paging.keys, last, due[i]) } by {
-      ties_are_equal(paging.keys, last, due[i])
     }
 
     prove every i in 0..paging.limit { not precedes(paging.keys, last, due[i]) } by {

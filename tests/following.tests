@@ -1,7 +1,7 @@
 // Follows the positions of random requests, on random sources, while the records change.
 
 import json
-import pushdown { Page, Position, Record, Request, Source, Value }
+import pushdown { Page, Position, Record, Request, SchemaMismatch, Source, Value }
 import random { Rng }
 import ./browser { through_doubles }
 import ./model
@@ -61,6 +61,30 @@ test "a record that stays is on exactly one page, in order, whatever comes and g
   expected =
     model.answer(whole, everything).filter(record => staying.has(record) or seen.has(record["id"]))
   expect seen == ids(expected)
+}
+
+test "if ids are shared, each record is on one page, until one would be lost" (seed: u64) {
+  var rng = random.new(seed), stored = samples.random_records(edit rng, 30)
+  id_count = 1 + rng.below(60)
+  for edit record in stored { record["id"] = :int(rng.below(id_count)) }
+  var request = Request { ..samples.random_paged_request(edit rng), after: [] }
+  limit = request.limit else panic("it's paged")
+
+  var due = model.still_due(request, stored)
+  loop {
+    source = samples.random_source(edit rng)
+    if due.size > limit and model.tie(due[limit - 1], due[limit], model.full_sort(request.sort)) {
+      expect serve(edit rng, request, source, stored) fails SchemaMismatch { field: "id" }
+      return
+    }
+
+    page = serve(edit rng, request, source, stored)
+    expect ids(page.records) == ids(due.first_items(limit))
+    due.remove_range(0, page.records.size)
+    request.after = page.next else break
+  }
+
+  expect due.is_empty()
 }
 
 test "any position reads back from JSON" (position: Position) {

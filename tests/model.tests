@@ -43,6 +43,10 @@ pub fn sorted(records: List<Record>, keys: [SortKey]) -> List<Record> {
   if key.order.name.ends_with("first") { missing + present } else { present + missing }
 }
 
+pub fn tie(a: Record, b: Record, keys: [SortKey]) -> Bool {
+  keys.all(key => a.get(key.field) == b.get(key.field))
+}
+
 // The first key whose entry differs from the record's value decides.
 pub fn is_after(record: Record, position: [Value?], keys: [SortKey]) -> Bool {
   for at, key in keys {
