@@ -28,7 +28,8 @@
 8. Following the positions from the first page gives me each selected record exactly once, in order,
    whatever the source can do. Adding or removing records between pages never makes another record be
    skipped or repeated. This needs the sort's values to be as the schema says, and getting a page
-   fails if it sees one that isn't.
+   fails if it sees one that isn't. If a shared unique value would lose a record, getting that page
+   fails.
 9. I get a next position exactly when more selected records follow, and it reads back exactly from
    JSON, even through a client that reads numbers as doubles.
 10. A suggestion is always a real field that's near the name I typed.

@@ -153,7 +153,7 @@ The source sorts if it supports all of the keys, and otherwise doesn't sort at a
 - **Fetch all of `plan.local.fields()`,** since a field that wasn't fetched looks like a missing value. For a paged request, they include the position's fields. The package doesn't remove forbidden fields from the records that it returns.
 - **Limit the size of a request's body.** `from_json` reads all of it before `Limits` apply, and they don't cover a field's name or a position. Planning can take about 20 times a position's size in memory.
 - **Raise `max_values` and `max_nodes` with care.** If the source has no `or`, planning time can grow with their square. For a paged request, it grows with the square of `max_sort_keys` on any source.
-- **To page by a field, keep its values as the schema says.** `plan.page` fails with a `SchemaMismatch` if a record on this page or a later one has a sort value of the wrong kind, or lacks a required one. But it can only report the records that it sees, and a comparison with a position may drop such a record first. Nothing checks that a unique field's values differ, and records that share one may be skipped.
+- **To page by a field, keep its values as the schema says.** `plan.page` fails with a `SchemaMismatch` if a record on this page or a later one has a sort value of the wrong kind, or lacks a required one. But it can only report the records that it sees, and a comparison with a position may drop such a record first. It also fails if a page's last record and the next one tie on every key of the full sort, since the next would be lost, and then names that sort's first unique field. A shared value that loses no record isn't reported.
 - **Put your own conditions, such as a tenant's id, in the source's query.** If you drop records after a limit, the page will be short.
 
 To stream records, test each with `plan.local.filter.matches(record)`, and apply the local sort and limit yourself.
@@ -161,7 +161,7 @@ To stream records, test each with `plan.local.filter.matches(record)`, and apply
 ## What's proved
 `plan`, `Plan.page` and `Stage.run` always end, and never panic unless they run out of stack or memory. The rules below are about the calls that finish.
 
-The proofs start from a `Request`, and not from its JSON. They assume that your `Schema`, `Access` and `Source` are true, and that your query does just what the source's stage says. So no record may lack a required field. For paging, a record's sort values have to be of their fields' kinds, and a unique field's values have to differ.
+The proofs start from a `Request`, and not from its JSON. They assume that your `Schema`, `Access` and `Source` are true, and that your query does just what the source's stage says. So no record may lack a required field. For paging, a record's sort values have to be of their fields' kinds. They don't assume that a unique field's values differ.
 
 **The records that you get**
 - For a request that isn't paged, the two stages together select exactly the records that its filter does, even when values are missing.
@@ -171,6 +171,7 @@ The proofs start from a `Request`, and not from its JSON. They assume that your 
 
 **Paging**
 - A page has the first `limit` selected records after the position, in the full sort that's described above. It has the last one's position exactly when more follow.
+- Getting a page fails exactly when its last record and the next one tie on every key, and so never if the unique values differ. Which field the failure names is only tested.
 - From one page to the next, no record is skipped or repeated, even if others are added or removed. That doesn't cover a record whose own sort values change.
 - A position that was given out is never refused with the same request. What `json.encode` writes for it, `json.try_decode` reads back exactly. Reading it as part of a request's body is only tested.
 - The client may both filter and sort by each field of a position, and the local stage lists them all.

@@ -7,13 +7,15 @@ import ./pushdown {
 }
 import ./src/filters { Filter, selects, verdict }
 import ./src/full_sort { can_break_ties, has_unique_key, is_full_sort, is_unique }
-import ./src/paging { has_position, is_page_of, is_paging_for, paging_fault, unfilterable_key }
+import ./src/paging {
+  ends_in_tie, has_position, is_page_of, is_paging_for, paging_fault, unfilterable_key,
+}
 import ./src/planning { carries_out, carries_out_paged, is_still_due }
 import ./src/positions { has_sort_values, is_position_of, lies_after, suits_sort }
 import ./src/predicates { Predicate, holds, mentions }
 import ./src/requests { filter_fault, is_permitted, sort_fault }
 import ./src/schemas { filterable_kind, has_required_fields, is_sortable }
-import ./src/sorting { SortKey, is_in_order, precedes }
+import ./src/sorting { SortKey, is_in_order, keys_give_an_order, precedes }
 import ./src/stages { Stage, first_rows, is_arranged }
 
 // Whether `ordered` has just the records that the request selects, in the order that it asks for.
@@ -77,7 +79,8 @@ proof fn source_order_survives(
 }
 
 // The same for a paged request. Its page has the first of the records that it has yet to get, and
-// has the last one's position exactly when more of them follow.
+// has the last one's position exactly when more of them follow. It only fails if it would end
+// between two records that tie, which takes a shared unique value.
 pub fn serve_page(
   request: Request,
   schema: Schema,
@@ -94,13 +97,14 @@ pub fn serve_page(
   proved require is_arranged(at_source, stored, divided.source)
 
   claim if has_unique_values(stored, schema) { succeeds }
-  claim if succeeds {
-    any due: [Record] {
-      is_permutation(due, stored.filter(record => is_still_due(record, request, paging.keys)))
-        and is_in_order(due, paging.keys)
-        and is_page_of(result, due, paging.keys, paging.limit)
-        and leaves_none_behind(result, due, paging)
-    }
+  claim any due: [Record] {
+    is_permutation(due, stored.filter(record => is_still_due(record, request, paging.keys)))
+      and is_in_order(due, paging.keys)
+      and fails == ends_in_tie(due, paging)
+      and if succeeds {
+        is_page_of(result, due, paging.keys, paging.limit)
+          and leaves_none_behind(result, due, paging)
+      }
   }
 
   prove every record in at_source {
@@ -116,11 +120,37 @@ pub fn serve_page(
 
   prove if divided.local.sort.is_empty() { is_in_order(kept, paging.keys) }
 
+  prove every due: [Record] {
+    if has_unique_values(stored, schema)
+        and is_permutation(
+          due,
+          stored.filter(record => is_still_due(record, request, paging.keys)),
+        ) {
+      not ends_in_tie(due, paging)
+    }
+  } by {
+    unique_values_never_tie(request, schema, access, paging, stored, due)
+  }
+
+  prove every page: Page, due: [Record] {
+    if is_in_order(due, paging.keys)
+        and is_page_of(page, due, paging.keys, paging.limit)
+        and not ends_in_tie(due, paging) {
+      leaves_none_behind(page, due, paging)
+    }
+  } by {
+    only_a_tie_is_left_behind(page, due, paging)
+  }
+
   fetched = at_source.first_items(divided.source.limit else at_source.size)
-  page = divided.page(fetched)
   if divided.source.limit is not none {
     proof filter_all(at_source, record => holds(divided.local.filter, record))
     proof filter_all(fetched, record => holds(divided.local.filter, record))
+    prove ends_in_tie(fetched, paging) == ends_in_tie(at_source, paging)
+  }
+
+  page = divided.page(fetched)
+  if divided.source.limit is not none {
     prove is_page_of(page, fetched, paging.keys, paging.limit)
     prove is_page_of(page, at_source, paging.keys, paging.limit)
   }
@@ -133,6 +163,52 @@ spec fn leaves_none_behind(page: Page, due: [Record], paging: Paging) -> Bool {
   every i in paging.limit..due.size {
     page.next is some(next) and lies_after(due[i], next, paging.keys)
   }
+}
+
+proof fn only_a_tie_is_left_behind(page: Page, due: [Record], paging: Paging) {
+  require is_in_order(due, paging.keys), is_page_of(page, due, paging.keys, paging.limit)
+  require not ends_in_tie(due, paging)
+
+  claim leaves_none_behind(page, due, paging)
+
+  if page.next is some(next) {
+    last = due[paging.limit - 1]
+    ties_are_equal(paging.keys, last, due[paging.limit])
+    prove precedes(paging.keys, last, due[paging.limit])
+    prove every i in paging.limit..due.size { lies_after(due[i], next, paging.keys) } by {
+      keys_give_an_order(paging.keys)
+      prove not precedes(paging.keys, due[i], due[paging.limit])
+      prove precedes(paging.keys, last, due[i])
+      after_its_position(due[i], last, next, paging.keys)
+    }
+  }
+}
+
+proof fn unique_values_never_tie(
+  request: Request,
+  schema: Schema,
+  access: Access,
+  paging: Paging,
+  stored: [Record],
+  due: [Record],
+) {
+  require is_paging_for(paging, request, schema, access), has_unique_values(stored, schema)
+  require is_permutation(due, stored.filter(record => is_still_due(record, request, paging.keys)))
+
+  claim not ends_in_tie(due, paging)
+
+  spec selected = stored.filter(record => is_still_due(record, request, paging.keys))
+  prove has_unique_key(paging.keys, schema)
+  prove every i in 0..stored.size {
+    every j in 0..i { differ(stored[i], stored[j], schema) }
+  }
+
+  prove every i in 0..selected.size {
+    every j in 0..i { differ(selected[i], selected[j], schema) }
+  }
+
+  permutation_all_pairs(due, selected, (a, b) => differ(a, b, schema))
+  prove if paging.limit < due.size { differ(due[paging.limit], due[paging.limit - 1], schema) }
 }
 
 // No record is skipped or repeated. Of those that were due, just the ones that weren't on the page
@@ -185,11 +261,13 @@ pub proof fn next_position_skips_and_repeats_nothing(
 
 spec fn has_unique_values(records: [Record], schema: Schema) -> Bool {
   every i in 0..records.size {
-    every j in 0..i {
-      every name: Text {
-        if is_unique(name, schema) { records[i].get(name) != records[j].get(name) }
-      }
-    }
+    every j in 0..i { differ(records[i], records[j], schema) }
+  }
+}
+
+spec fn differ(a: Record, b: Record, schema: Schema) -> Bool {
+  every name: Text {
+    if is_unique(name, schema) { a.get(name) != b.get(name) }
   }
 }
 

@@ -54,7 +54,10 @@ pub fn check_paging(request: Request, position: [Value?], schema: Schema, access
     refusal is not :cannot_filter(_, some(_)) | :cannot_sort(_, _)
   }
 
-  claim if succeeds { is_paging_for(result, request, schema, access) }
+  claim if succeeds {
+    is_paging_for(result, request, schema, access) and has_unique_field(result)
+  }
+
   claim if succeeds {
     position.size == 0 or suits_sort(position, result.keys, schema)
   }
@@ -89,8 +92,8 @@ pub fn check_paging(request: Request, position: [Value?], schema: Schema, access
 // There's a next position exactly when more records follow. The client sends it back as `after`.
 pub data Page { records: List<Record>, next: Position? = none }
 
-// A record's value for a sort key is of the wrong kind, or it's required and wasn't fetched. That's
-// the service's fault, and not the client's.
+// A record's value for a sort key is of the wrong kind, or it's required and wasn't fetched, or it
+// should be unique and isn't. That's the service's fault, and not the client's.
 pub data SchemaMismatch { field: Text }
 
 pub SchemaMismatch is Shown {
@@ -115,8 +118,22 @@ pub spec fn has_position(record: Record, paging: Paging) -> Bool {
   }
 }
 
+// Whether the page's last record and the next one have the same value for every key.
+pub spec fn ends_in_tie(due: [Record], paging: Paging) -> Bool {
+  paging.limit < due.size and every key in paging.keys {
+    due[paging.limit - 1].get(key.field) == due[paging.limit].get(key.field)
+  }
+}
+
+pub spec fn has_unique_field(paging: Paging) -> Bool {
+  any field in paging.fields { field.is_unique }
+}
+
 internal fn Paging.cut_page(self, take due: List<Record>) -> Page fails SchemaMismatch {
-  claim succeeds == every record in old due { has_position(record, self) }
+  proved require has_unique_field(self)
+
+  claim succeeds
+    == ((every record in old due { has_position(record, self) }) and not ends_in_tie(old due, self))
   claim if succeeds { is_page_of(result, old due, @keys, @limit) }
 
   // Such a record's own position would be refused, and any other position could skip it unseen.
@@ -127,7 +144,14 @@ internal fn Paging.cut_page(self, take due: List<Record>) -> Page fails SchemaMi
   }
 
   if due.size <= @limit { return Page { records: due } }
-  due.truncate(@limit)
   next: Position = @keys.map(key => due[@limit - 1].get(key.field))
+
+  // The next page starts strictly after the position, so it would skip another record that's there.
+  if @keys.all(key => due[@limit].get(key.field) == due[@limit - 1].get(key.field)) {
+    at = @fields.find_where(field => field.is_unique) else panic("a full sort has a unique key")
+    fail SchemaMismatch { field: @keys[at].field }
+  }
+
+  due.truncate(@limit)
   Page { records: due, next }
 }

@@ -5,7 +5,8 @@ import ./conditions { Condition }
 import ./filters { selects }
 import ./implication { satisfies }
 import ./paging {
-  Page, Paging, SchemaMismatch, check_paging, has_position, is_page_of, is_paging_for, paging_fault,
+  Page, Paging, SchemaMismatch, check_paging, ends_in_tie, has_position, has_unique_field,
+  is_page_of, is_paging_for, paging_fault,
 }
 import ./positions { after, has_sort_values, lies_after }
 import ./predicates { Predicate, conjunction, holds }
@@ -31,6 +32,7 @@ pub type Plan {
 }
   // The source never cuts off rows that the local stage might have needed.
   claim @source.limit is none or (@local.filter is :everything and @local.sort.is_empty())
+  claim if @paging is some(paging) { has_unique_field(paging) }
 
 // Runs the local stage on what the source returned. A request that isn't paged has no next
 // position.
@@ -44,14 +46,13 @@ pub fn Plan.page(self, take fetched: List<Record>) -> Page fails SchemaMismatch 
 
   claim if @paging is some(paging) {
     spec kept = (old fetched).filter(record => holds(@local.filter, record))
-    succeeds == (every record in kept { has_position(record, paging) })
-      and if succeeds {
-        any due: [Record] {
-          is_arranged(due, old fetched, @local)
-            and (not @local.sort.is_empty() or identical(due, kept))
-            and is_page_of(result, due, paging.keys, paging.limit)
-        }
-      }
+    spec have_positions = every record in kept { has_position(record, paging) }
+    any due: [Record] {
+      is_arranged(due, old fetched, @local)
+        and (not @local.sort.is_empty() or identical(due, kept))
+        and succeeds == (have_positions and not ends_in_tie(due, paging))
+        and if succeeds { is_page_of(result, due, paging.keys, paging.limit) }
+    }
   }
 
   paging = @paging else return Page { records: @local.run(fetched) }
@@ -234,6 +235,7 @@ fn divide_paged(
   source: Source,
 ) -> Plan {
   proved require position.size == 0 or position.size == paging.keys.size
+  proved require has_unique_field(paging)
 
   due = if position.is_empty() {
     filter

@@ -79,7 +79,7 @@ pub fn sort_records(edit records: List<Record>, keys: [SortKey]) {
   records.sort_with((a, b) => comes_before(keys, a, b))
 }
 
-proof fn keys_give_an_order(keys: [SortKey]) {
+pub proof fn keys_give_an_order(keys: [SortKey]) {
   claim every a: Record, b: Record { not (precedes(keys, a, b) and precedes(keys, b, a)) }
   claim every a: Record, b: Record, c: Record {
     if precedes(keys, a, c) { precedes(keys, a, b) or precedes(keys, b, c) }

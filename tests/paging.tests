@@ -288,6 +288,20 @@ test "two that differ by another key each get a page" {
   expect pages.map(page => page.records) == [[item(2, 5)], [item(2, 7)]]
 }
 
+test "a tie names the full sort's first unique field" {
+  fields = Schema.of_pairs([("id", unique), ("sku", unique), ("price", Field { kind: :float })])
+  allowed = Access { filterable: Set.of(fields.keys()), sortable: Set.of(fields.keys()) }
+  sort = ["price", "sku", "id"].map(field => SortKey { field })
+  divided = pushdown.plan(Request { sort, limit: 1, after: [] }, fields, allowed, unable)
+
+  // These two prices tie, though they're written differently.
+  records = [0.0, -0.0].map(price => {
+    Record.of_pairs([("id", :int(1)), ("sku", :int(1)), ("price", :float(price))])
+  })
+
+  expect divided.page(records) fails SchemaMismatch { field: "sku" }
+}
+
 test "a plan shows its full sort, and can be compared" {
   expect plan(by_price, able).paging?.keys == by_price.sort + [SortKey { field: "id" }]
   expect plan(by_price, able) == plan(by_price, able)
