@@ -45,6 +45,9 @@ pub Request is StandIn {
 
 // An unknown name is refused, or a misspelled "filter" would select every record.
 pub fn Request.from_json(body: [u8]) -> Request fails json.Error {
+  // A body that can't be read is the client's fault, so a server answers it with 400.
+  claim if fails error { error.from_request }
+
   json.decode_strict<Request>(body) catch error { fail with_short_message(error) }
 }
 
