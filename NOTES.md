@@ -35,6 +35,7 @@
 10. A suggestion is always a real field that's near the name I typed.
 11. Nothing is corrected for me. A suggestion never changes whether my request is refused, or the plan
     that it gets.
+12. A body that can't be read is reported as the client's fault, and never as my service's.
 
 ## Other rules that a user would notice
 - Missing values follow SQL: a comparison with one is unknown, and so is its `not`. Unlike SQL's

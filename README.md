@@ -106,7 +106,7 @@ A `Refusal` prints as one line of at most 500 bytes, for your log or for the cli
 
 The `Refusal` itself holds the whole name, just as the client wrote it, for your program to read.
 
-`Request.from_json` refuses a body with a `json.Error`, which also prints as one line of at most 500 bytes. If it would be longer, it shows only the end of the path to the mistake. Its `path` and `public_message()` aren't shortened, and may have the client's own text.
+`Request.from_json` refuses a body with a `json.Error`, which is marked as the client's fault. So a handler in the standard HTTP server needn't catch it, and the client gets 400 with the reason. It also prints as one line of at most 500 bytes. If it would be longer, it shows only the end of the path to the mistake. Its `path` and `public_message()` aren't shortened, and may have the client's own text.
 
 ### Suggestions
 A client that misspells a field's name is still refused, but is pointed to the right spelling:
@@ -181,6 +181,7 @@ The proofs start from a `Request`, and not from its JSON. They assume that your 
 - A request that's too complex is told a limit that it really exceeds, and that limit's value. Any other refusal is for the first fault, in the order that NOTES.md gives.
 - A suggestion is a real field that's near the client's name, and that the client may use in that place. It's the one that the rule above prefers. A `Refusal` of a field's name holds one whenever there is one, except that paging's four refusals never do.
 - A printed `Refusal` is one line of at most 500 bytes, with none of the characters that are listed above as written with `\u`. That doesn't cover a JSON error.
+- Every JSON error from `Request.from_json` is marked as the client's fault. That the server then answers with 400 is only tested.
 
 **Forbidden fields**
 - A field that a client may not filter by has no effect on which records its filter selects. One that it may not sort by has no effect on how its sort compares them. That doesn't cover the source's own order for ties, or hide the field in the records that you return.

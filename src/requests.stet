@@ -48,7 +48,9 @@ pub fn Request.from_json(body: [u8]) -> Request fails json.Error {
   // A body that can't be read is the client's fault, so a server answers it with 400.
   claim if fails error { error.from_request }
 
-  json.decode_strict<Request>(body) catch error { fail with_short_message(error) }
+  json.decode_strict<Request>(body) catch error {
+    fail with_short_message(json.Error { ..error, from_request: true })
+  }
 }
 
 // An error prints none of the client's text, but its path grows with the filter's depth. We keep
