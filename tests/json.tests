@@ -5,6 +5,7 @@ import codec
 import json
 import pushdown { Limits, Order, Position, Record, Request, SortKey, Source, Test, Value }
 import random
+import system { FakeLog }
 import ./browser { through_doubles }
 import ./samples { access, schema }
 
@@ -208,7 +209,11 @@ fn expect_short_line(error: json.Error) {
   printed = "{error}"
   expect printed.size <= 500
   expect printed.bytes.all(byte => byte is ' '..='~')
-  expect printed.ends_with("{error.reason}")
+  expect not "{error.reason}".is_blank() and printed.ends_with("{error.reason}")
+
+  var log = FakeLog.new()
+  with Log = edit log { Log.line("{error}") }
+  expect log.lines == [printed]
 }
 
 const odd_text = "?\"\r\n\u{1b}\u{7f}\u{85}\u{2028}\u{202e}\u{2066}".repeat(40)
@@ -233,3 +238,20 @@ test "a mistake outside the filter prints as one short line too" {
 
   expect_short_line(error_from(body))
 }
+
+test "a known name that's padded prints as one short line" {
+  body =
+    each(`{"limit` + "_".repeat(1000) + `":1}`, `{"sort":[{"field` + "-".repeat(1000) + `":"id"}]}`)
+
+  expect_short_line(error_from(body))
+  expect "{error_from(body)}".contains("isn't allowed here")
+}
+
+test "so does a path whose names are written as escapes" {
+  negation = `{"\u006e\u0065\u0067\u0061\u0074\u0069\u006f\u006e":`
+  error = error_from(with_filter(negation.repeat(5) + `{"field":["i","x"]}` + "}".repeat(5)))
+  expect_short_line(error)
+  expect "{error}".contains(`.field[1]": must be equal, not_equal, `)
+}
+
+expect "{error_from(`{"limit":"x"}`)}" == `"limit": must be a whole number`
