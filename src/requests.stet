@@ -48,6 +48,9 @@ pub fn Request.from_json(body: [u8]) -> Request fails json.Error {
   // A body that can't be read is the client's fault, so a server answers it with 400.
   claim if fails error { error.from_request }
 
+  // Services log the error, so a client mustn't be able to fill the log with it.
+  claim if fails error { "{error}".size <= 500 }
+
   json.decode_strict<Request>(body) catch error {
     fail with_short_message(json.Error { ..error, from_request: true })
   }

@@ -4,7 +4,7 @@ import bytes { Bytes }
 import codec
 import json
 import pushdown { Limits, Order, Position, Record, Request, SortKey, Source, Test, Value }
-import random
+import random { Rng }
 import system { FakeLog }
 import ./browser { through_doubles }
 import ./samples { access, schema }
@@ -255,3 +255,33 @@ test "so does a path whose names are written as escapes" {
 }
 
 expect "{error_from(`{"limit":"x"}`)}" == `"limit": must be a whole number`
+
+// Respells one of a body's words, in a way that keeps its meaning or in one that nearly does.
+fn respelled(edit rng: Rng, word: Str, is_mistake: Bool) -> Text {
+  var spelling = Text(word)
+  if is_mistake {
+    padding = samples.pick(edit rng, ["_", "-", " ", "s", "\u{200f}", `\n`, `\"`, `\u005f`])
+    spelling.insert(rng.below(word.size + 1), padding.repeat(rng.below(1 << rng.below(12))))
+  } else if rng.below(2) == 0 {
+    spelling = word.bytes.map(byte => `\u` + Int(byte).hex(4)).join("")
+  }
+
+  spelling
+}
+
+test "however a body's words are spelled, its error is one short line" (seed: u64) {
+  var rng = random.new(seed), request = samples.random_paged_request(edit rng)
+  for _ in 0..rng.below(1 << rng.below(7)) { request.filter = :negation(request.filter) }
+  pieces = json.pretty(json.encode_deep(request)).split('"').list()
+  for _ in 0..10 {
+    mistake = 2 * rng.below(pieces.size / 2) + 1
+    var body = ""
+    for at, piece in pieces {
+      if at > 0 { body.push('"') }
+      is_word = at % 2 == 1 and piece.bytes.all(byte => byte is 'a'..='z' | '_')
+      body.add(if is_word { respelled(edit rng, piece, at == mistake) } else { piece })
+    }
+
+    _ = Request.from_json(body) catch error { expect_short_line(error) }
+  }
+}
