@@ -106,7 +106,7 @@ A `Refusal` prints as one line of at most 500 bytes, for your log or for the cli
 
 The `Refusal` itself holds the whole name, just as the client wrote it, for your program to read.
 
-`Request.from_json` refuses a body with a `json.Error`, which is marked as the client's fault. So a handler in the standard HTTP server needn't catch it, and the client gets 400 with the reason. It also prints as one line of at most 500 bytes. If it would be longer, it shows only the end of the path to the mistake. Its `path` and `public_message()` aren't shortened, and may have the client's own text.
+`Request.from_json` refuses a body with a `json.Error`, which is marked as the client's fault. So a handler in the standard HTTP server needn't catch it, and the client gets 400 with the reason. It prints as one safe line of at most 500 bytes, which `Log.line("{error}")` logs as it is. If it would be longer, it shows only the end of the path to the mistake, and doesn't quote a long unknown name. Its `path` isn't shortened, and may have the client's own text. So may `public_message()` and the server's reply, which show the path, so don't log those.
 
 ### Suggestions
 A client that misspells a field's name is still refused, but is pointed to the right spelling:
@@ -180,8 +180,8 @@ The proofs start from a `Request`, and not from its JSON. They assume that your 
 - A request is accepted exactly when it's within the limits, its fields exist and are permitted, each of its values is of its field's kind, its row limit isn't negative, and if it's paged, it has none of paging's four faults.
 - A request that's too complex is told a limit that it really exceeds, and that limit's value. Any other refusal is for the first fault, in the order that NOTES.md gives.
 - A suggestion is a real field that's near the client's name, and that the client may use in that place. It's the one that the rule above prefers. A `Refusal` of a field's name holds one whenever there is one, except that paging's four refusals never do.
-- A printed `Refusal` is one line of at most 500 bytes, with none of the characters that are listed above as written with `\u`. That doesn't cover a JSON error.
-- Every JSON error from `Request.from_json` is marked as the client's fault. That the server then answers with 400 is only tested.
+- A printed `Refusal` is one line of at most 500 bytes, with none of the characters that are listed above as written with `\u`.
+- Every JSON error from `Request.from_json` is marked as the client's fault, and prints in at most 500 bytes. That the server then answers with 400 is only tested.
 
 **Forbidden fields**
 - A field that a client may not filter by has no effect on which records its filter selects. One that it may not sort by has no effect on how its sort compares them. That doesn't cover the source's own order for ties, or hide the field in the records that you return.
@@ -202,7 +202,7 @@ The proofs start from a `Request`, and not from its JSON. They assume that your 
 - That a position survives a client that holds JSON numbers as doubles, and which ints are written as text.
 - That records which tie stay in the source's order, and that a value of the wrong kind is sorted apart from the others.
 - The defaults, reading JSON, and the wording of refusals, including where a name is cut, how each character is written, and when a suggestion is printed.
-- That a JSON error prints as one short line.
+- That a JSON error is one safe line that gives a reason, and is logged just as it prints.
 - That the deepest filter allowed fits on the stack, and that planning ends promptly. The slowest requests that we found within the default limits, which hold a megabyte of texts, take about half a second, and a position with 8 MB of them takes less. Looking for a suggestion for a name of 5 MB, among 1,000 fields, takes some milliseconds. test/largest.stet runs them.
 
 The tests also run random requests and sources against a plain model, in tests/model.tests. Nothing checks whether the time that a call takes gives away a forbidden field.

@@ -56,14 +56,29 @@ pub fn Request.from_json(body: [u8]) -> Request fails json.Error {
   }
 }
 
-// An error prints none of the client's text, but its path grows with the filter's depth. We keep
-// the end, which is nearest to the mistake, and leave half of the message for the reason.
+// A client can make either part of an error's message long, so the reason gets half of it at most.
 fn with_short_message(take error: json.Error) -> json.Error {
-  if "{error}".size <= max_message_bytes { return error }
+  claim "{result}".size <= max_message_bytes and result.from_request == old error.from_request
 
-  path = "..." + error.logged_path().last_bytes(max_message_bytes / 2)
-  error.with_logged_path("{path}")
+  if is_short(error) { return error }
+
+  // Only the reason for an unknown name is ever this long, since it may quote the name.
+  half = max_message_bytes / 2
+  if error.reason.size > half { error.reason = "has a long name that isn't allowed here" }
+  if is_short(error) { return error }
+
+  // We keep the end of the path, which is nearest to the mistake. It's escaped as it's printed, so
+  // we measure each try, and leave it out if none fits.
+  for kept in [half, half / 5] {
+    path = "..." + error.logged_path().last_bytes(kept)
+    error = error.with_logged_path("{path}")
+    if is_short(error) { return error }
+  }
+
+  error.with_logged_path("")
 }
+
+fn is_short(error: json.Error) -> Bool { "{error}".size <= max_message_bytes }
 
 pub spec fn is_acceptable(
   request: Request,
