@@ -2,6 +2,7 @@
 
 import json
 import pushdown { Access, Field, Refusal, Request, Schema, SortKey, Source, Test }
+import system { FakeLog }
 
 const long_name = "k".repeat(70)
 
@@ -133,4 +134,21 @@ test "every character is shown as it is, apart from those that have to be escape
   ranges = [(0, 0x1f), (0x22, 0x22), (0x5c, 0x5c), (0x7f, 0x9f), (0x2028, 0x202e), (0x2066, 0x2069)]
   expect changed
     == ranges.flat_map(((first, last)) => List.filled_by(last - first + 1, i => first + i))
+}
+
+// The one line that a service logs, if it does as README.md shows.
+fn logged(refusal: Refusal) -> Text {
+  var log = FakeLog.new()
+  with Log = edit log { Log.line("{refusal}") }
+  expect log.lines.size == 1
+  log.lines[0]
+}
+
+expect logged(misspelling("titel", "title")) == `can't filter by "titel"; did you mean "title"?`
+
+test "a name that's all escapes is logged in 500 bytes, and the client's message keeps its size" {
+  (name, size) = each((`"`.repeat(64), 146), ("\n".repeat(65), 405), ("\u{200f}".repeat(65), 213))
+
+  expect message(filtering(name)).size == size
+  expect logged(refusal_of(filtering(name))).size <= 500
 }
