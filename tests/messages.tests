@@ -152,3 +152,40 @@ test "a name that's all escapes is logged in 500 bytes, and the client's message
   expect message(filtering(name)).size == size
   expect logged(refusal_of(filtering(name))).size <= 500
 }
+
+fn expect_short_safe_line(line: Str) {
+  expect line.size <= 500
+  expect line.char_list().all(char => not char.is_unsafe_to_print())
+}
+
+fn with_names(refusal: Refusal, name: Str, other: Str) -> Refusal {
+  match refusal {
+    :cannot_filter(_, suggestion) => :cannot_filter(name, suggestion.map(_ => Text(other)))
+    :cannot_sort(_, suggestion) => :cannot_sort(name, suggestion.map(_ => Text(other)))
+    :wrong_type(_, kind) => :wrong_type(name, kind)
+    else => refusal
+  }
+}
+
+test "any refusal is logged as one short, safe line" (refusal: Refusal, runs: List<(Char, u8)>) {
+  name = Text.from_chars(runs.flat_map(((char, count)) => List.filled(count, char)))
+  expect_short_safe_line(logged(refusal))
+  expect_short_safe_line(logged(with_names(refusal, name, name)))
+}
+
+test "with plain names, the log reads as the client's message does" (refusal: Refusal, at: u8) {
+  letters = "aZ_09".repeat(64)[at..]
+  for size in 0..=64 {
+    plain = with_names(refusal, letters[..size], letters[..max(size, 64 - size)])
+    expect logged(plain) == "{plain}"
+  }
+}
+
+test "any other name is escaped once, and says if it was cut" (runs: List<(Char, u8)>) {
+  name = Text.from_chars(runs.flat_map(((char, count)) => List.filled(count, char)))
+  line = logged(:cannot_sort(name, none))
+  start = name.first_bytes(64)
+  shown = if start == name { name } else { start + "..." }
+  quoted: LogLine = "{shown}"
+  expect line == "can't sort by {quoted}"
+}
