@@ -1,10 +1,7 @@
 # Notes
 
 ## Open questions
-1. What should be printed when a suggestion would take a refusal past 500 bytes? Two quoted names can
-   have 778 between them, so rule 7 and "did you mean" can't both be kept. For now, such a message
-   leaves the suggestion out, and the service can still read it from the refusal. It only happens
-   with long names that are mostly escapes or four-byte characters.
+None.
 
 ## Rules that must always hold
 1. I get exactly the records that my filter selects, whatever the source can do, and even when
@@ -23,8 +20,9 @@
    of the four faults that README.md lists. No other request is, and a position that was given out is
    never refused with the same request, however long its texts are.
 7. No client can forge lines in my log, or fill it. Whatever it sends, a printed refusal is one line
-   of at most 500 bytes, with none of the characters that README.md says are written with `\u`. That
-   goes for a body that's refused with a JSON error too.
+   of at most 500 bytes, with none of the characters that README.md says are written with `\u`. So
+   is what's logged for one refusal, if I log it as README.md shows, and what's printed or logged
+   for one JSON error.
 8. Following the positions from the first page gives me each selected record exactly once, in order,
    whatever the source can do. Adding or removing records between pages never makes another record be
    skipped or repeated. This needs the sort's values to be as the schema says, and getting a page

@@ -98,7 +98,7 @@ After the other checks, a paged request is refused for the first of these:
 In every row but the first, the source gets no row limit. So a page can cost as much as the whole result, and going through n records can read about n × n / `limit` of them. If `plan.local.sort` is empty, you can stop reading once `limit + 1` records have passed `plan.local.filter.matches`, and give those to `plan.page`.
 
 ## Refusals
-A `Refusal` prints as one line of at most 500 bytes, for your log or for the client, which gives away nothing about a forbidden field. It shows a field's name in quotes, as in `can't filter by "a\"\u000d\u000ab"`:
+A `Refusal` prints as one line of at most 500 bytes for the client, which gives away nothing about a forbidden field. It shows a field's name in quotes, as in `can't filter by "a\"\u000d\u000ab"`:
 - Only the first 64 characters (code points) are shown. If there were more, `...` follows them, inside the quotes.
 - `"` is written as `\"`, and `\` as `\\`.
 - U+0000 to U+001F, U+007F to U+009F, U+2028 to U+202E and U+2066 to U+2069 are written as `\u` and four lowercase hex digits. They break lines, drive terminals or reorder text.
@@ -107,6 +107,20 @@ A `Refusal` prints as one line of at most 500 bytes, for your log or for the cli
 The `Refusal` itself holds the whole name, just as the client wrote it, for your program to read.
 
 `Request.from_json` refuses a body with a `json.Error`, which is marked as the client's fault. So a handler in the standard HTTP server needn't catch it, and the client gets 400 with the reason. It prints as one safe line of at most 500 bytes, which `Log.line("{error}")` logs as it is. If it would be longer, it shows only the end of the path to the mistake, and doesn't quote a long unknown name. Its `path` isn't shortened, and may have the client's own text. So may `public_message()` and the server's reply, which show the path, so don't log those.
+
+### Logging a refusal
+Log its `log_line()`, which is one safe line of at most 500 bytes, not counting what the log adds, such as the time:
+```stet
+fn logged_search(body: [u8], fetch: fn(Stage) -> List<Record>) -> List<Record> {
+  search(body, fetch) catch Refusal(refusal) {
+    Log.line(refusal.log_line())  // can't filter by "titel"; did you mean "title"?
+    fail refusal
+  }
+}
+```
+For names of up to 64 ASCII letters, digits and underscores, it reads just as the client's message does. Any other name is cut after 64 bytes, and escaped once, in the log's own way, as in `"a\x22\x0ab"`. A suggestion is left out if it would take the line past 500 bytes.
+
+**Any other way of logging a refusal can pass 500 bytes.** `Log.line("{refusal}")` quotes and escapes the client's message a second time, and a `main` that fails with a `Refusal` escapes some of its characters. A name that you take from a `Refusal` isn't cut at all.
 
 ### Suggestions
 A client that misspells a field's name is still refused, but is pointed to the right spelling:
@@ -181,6 +195,7 @@ The proofs start from a `Request`, and not from its JSON. They assume that your 
 - A request that's too complex is told a limit that it really exceeds, and that limit's value. Any other refusal is for the first fault, in the order that NOTES.md gives.
 - A suggestion is a real field that's near the client's name, and that the client may use in that place. It's the one that the rule above prefers. A `Refusal` of a field's name holds one whenever there is one, except that paging's four refusals never do.
 - A printed `Refusal` is one line of at most 500 bytes, with none of the characters that are listed above as written with `\u`.
+- A refusal's `log_line()` has at most 500 bytes.
 - Every JSON error from `Request.from_json` is marked as the client's fault, and prints in at most 500 bytes. That the server then answers with 400 is only tested.
 
 **Forbidden fields**
@@ -202,6 +217,7 @@ The proofs start from a `Request`, and not from its JSON. They assume that your 
 - That a position survives a client that holds JSON numbers as doubles, and which ints are written as text.
 - That records which tie stay in the source's order, and that a value of the wrong kind is sorted apart from the others.
 - The defaults, reading JSON, and the wording of refusals, including where a name is cut, how each character is written, and when a suggestion is printed.
+- That `log_line()` is one safe line, and reads as the client's message does.
 - That a JSON error is one safe line that gives a reason, and is logged just as it prints.
 - That the deepest filter allowed fits on the stack, and that planning ends promptly. The slowest requests that we found within the default limits, which hold a megabyte of texts, take about half a second, and a position with 8 MB of them takes less. Looking for a suggestion for a name of 5 MB, among 1,000 fields, takes some milliseconds. test/largest.stet runs them.
 

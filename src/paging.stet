@@ -97,8 +97,9 @@ pub data Page { records: List<Record>, next: Position? = none }
 pub data SchemaMismatch { field: Text }
 
 pub SchemaMismatch is Shown {
-  fn text(self) -> Text {
-    "a record's value for \"{@field}\" isn't what the schema says"
+  fn text(self) -> LogLine {
+    quoted: LogLine = "{@field}"
+    "a record's value for {quoted} isn't what the schema says"
   }
 }
 

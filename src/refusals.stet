@@ -20,7 +20,7 @@ pub type LimitName = max_depth | max_nodes | max_values | max_text_bytes | max_s
 
 pub Refusal is Shown {
   fn text(self) -> Text {
-    // Services log this, so a client mustn't be able to forge a line with it, or fill the log.
+    // Services print this, so a client mustn't be able to forge a line with it, or make it long.
     claim is_plain_line(result)
     claim result.size <= 500
 
@@ -85,6 +85,60 @@ fn escaped(char: Char) -> Text {
       `\u` + Int(char).hex(4)
     else => "{char}"
   }
+}
+
+// The message for `Log.line`, which would quote and escape `text` a second time. It has the same
+// words, but a name is escaped in the log's own way.
+pub fn Refusal.log_line(self) -> LogLine {
+  claim result.size <= 500
+
+  match self {
+    :cannot_filter(field, suggestion) =>
+      suggesting_in_log("can't filter by {logged(field)}", suggestion)
+    :cannot_sort(field, suggestion) =>
+      suggesting_in_log("can't sort by {logged(field)}", suggestion)
+    :wrong_type(field, expected) =>
+      "the test doesn't suit {logged(field)}, whose type is {expected}"
+    :negative_limit => "the row limit can't be negative"
+    :too_complex(limit, allowed) => "the request is too complex, since {limit} is {allowed}"
+    :cannot_page => "can't page through these records"
+    :paging_needs_limit => "paging needs a row limit of at least 1"
+    :wrong_position => "the position doesn't suit the sort"
+  }
+}
+
+fn suggesting_in_log(message: LogLine, suggestion: read Text?) -> LogLine {
+  claim result.size <= max(message.size, max_message_bytes)
+
+  field = suggestion else return message
+  whole: LogLine = "{message}; did you mean {logged(field)}?"
+  if whole.size <= max_message_bytes { whole } else { message }
+}
+
+const max_logged_bytes = 64
+
+// A field's name as the log shows it. It's cut by its bytes, since the log may write each as four.
+fn logged(name: Str) -> LogLine {
+  claim result.size <= 4 * (max_logged_bytes + "...".size) + `""`.size
+
+  start = name.first_bytes(max_logged_bytes)
+  shown = if start.size < name.size { start + "..." } else { Text(start) }
+
+  proof log_writes_a_byte_as_four_at_most(shown)
+
+  // The log quotes even a plain word if it begins a line.
+  "{shown}"
+}
+
+proof fn log_writes_a_byte_as_four_at_most(text: [u8]) {
+  require text.size <= 1000
+
+  claim text.quoted_for_log().size <= 4 * text.size + 2
+
+  if text.size >= 1 { log_writes_a_byte_as_four_at_most(text[1..]) }
+  if text.size >= 2 { log_writes_a_byte_as_four_at_most(text[2..]) }
+  if text.size >= 3 { log_writes_a_byte_as_four_at_most(text[3..]) }
+  if text.size >= 4 { log_writes_a_byte_as_four_at_most(text[4..]) }
 }
 
 // Whether no character of the text can break a line, drive a terminal or reorder what follows it.

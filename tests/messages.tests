@@ -1,7 +1,7 @@
 // What a service logs and sends back when it refuses a request.
 
 import json
-import pushdown { Access, Field, Refusal, Request, Schema, SortKey, Source, Test }
+import pushdown { Access, Field, Refusal, Request, Schema, SchemaMismatch, SortKey, Source, Test }
 import system { FakeLog }
 
 const long_name = "k".repeat(70)
@@ -139,7 +139,7 @@ test "every character is shown as it is, apart from those that have to be escape
 // The one line that a service logs, if it does as README.md shows.
 fn logged(refusal: Refusal) -> Text {
   var log = FakeLog.new()
-  with Log = edit log { Log.line("{refusal}") }
+  with Log = edit log { Log.line(refusal.log_line()) }
   expect log.lines.size == 1
   log.lines[0]
 }
@@ -188,4 +188,19 @@ test "any other name is escaped once, and says if it was cut" (runs: List<(Char,
   shown = if start == name { name } else { start + "..." }
   quoted: LogLine = "{shown}"
   expect line == "can't sort by {quoted}"
+}
+
+test "a suggestion is logged unless it would take the line past 500 bytes" {
+  name = "\n".repeat(58)
+  shown = `"` + `\x0a`.repeat(58) + `"`
+  fitting = logged(:cannot_filter(name, name))
+  expect fitting == "can't filter by {shown}; did you mean {shown}?" and fitting.size == 500
+  expect logged(:cannot_filter(name, name + "a")) == "can't filter by {shown}"
+}
+
+test "a mismatch is logged as it prints" {
+  mismatch = SchemaMismatch { field: "id" }
+  var log = FakeLog.new()
+  with Log = edit log { Log.line("{mismatch}") }
+  expect log.lines == [`a record's value for "id" isn't what the schema says`]
 }
