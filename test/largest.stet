@@ -95,9 +95,8 @@ fn try_misspelling(name: Str, wanted: Text?) -> Duration {
   request = Request { filter: :field(name, :is_present) }
   start = Clock.monotonic()
   _ = pushdown.plan(request, fields, allowed, Source { columns: Map() }) catch refusal {
-    if "{refusal}".size > 500 or refusal != :cannot_filter(name, wanted) {
-      panic("the refusal is wrong")
-    }
+    is_short = "{refusal}".size <= 500 and refusal.log_line().size <= 500
+    if not is_short or refusal != :cannot_filter(name, wanted) { panic("the refusal is wrong") }
 
     return Clock.monotonic() - start
   }
@@ -112,6 +111,29 @@ fn are_misspellings_prompt() -> Bool {
     + try_misspelling("Y".repeat(999_999), "y".repeat(1_000_000))
   Console.print("misspelled names: {took}")
   took <= 1s
+}
+
+// Nothing limits a body either. Each of these has about 10 MB, and has to get a short error.
+fn are_bad_bodies_prompt() -> Bool {
+  bodies = [
+    `{"limit` + "_".repeat(10_000_000) + `": 1}`,
+    `{"after": [{"big_int": "` + "9".repeat(10_000_000) + `"}]}`,
+    `{"filter": ` + `{"\u006eegation": `.repeat(500_000) + "null" + "}".repeat(500_001),
+  ]
+
+  start = Clock.monotonic()
+  for body in bodies {
+    _ = Request.from_json(body) catch error {
+      if "{error}".size > 500 or not error.from_request { panic("the error is wrong") }
+      continue
+    }
+
+    panic("the body should be refused")
+  }
+
+  took = Clock.monotonic() - start
+  Console.print("bad bodies: {took}")
+  took <= time_allowed
 }
 
 fn sources() -> List<Source> {
@@ -135,7 +157,7 @@ fn is_prompt<E>(name: Str, plan_for: fn(Source) -> Duration fails E) -> Bool {
 }
 
 fn main() -> u8 {
-  if not are_misspellings_prompt() { return 1 }
+  if not are_misspellings_prompt() or not are_bad_bodies_prompt() { return 1 }
   for case in cases() {
     if not is_prompt(case.name, source => try_case(case, source)) { return 1 }
   }
