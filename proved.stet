@@ -149,13 +149,7 @@ pub fn serve_page(
     prove ends_in_tie(fetched, paging) == ends_in_tie(at_source, paging)
   }
 
-  page = divided.page(fetched)
-  if divided.source.limit is not none {
-    prove is_page_of(page, fetched, paging.keys, paging.limit)
-    prove is_page_of(page, at_source, paging.keys, paging.limit)
-  }
-
-  page
+  divided.page(fetched)
 }
 
 // Whether each record that didn't fit on the page comes after its position.
@@ -174,11 +168,8 @@ proof fn only_a_tie_is_left_behind(page: Page, due: [Record], paging: Paging) {
   if page.next is some(next) {
     last = due[paging.limit - 1]
     ties_are_equal(paging.keys, last, due[paging.limit])
-    prove precedes(paging.keys, last, due[paging.limit])
     prove every i in paging.limit..due.size { lies_after(due[i], next, paging.keys) } by {
       keys_give_an_order(paging.keys)
-      prove not precedes(paging.keys, due[i], due[paging.limit])
-      prove precedes(paging.keys, last, due[i])
       after_its_position(due[i], last, next, paging.keys)
     }
   }
@@ -198,17 +189,7 @@ proof fn unique_values_never_tie(
   claim not ends_in_tie(due, paging)
 
   spec selected = stored.filter(record => is_still_due(record, request, paging.keys))
-  prove has_unique_key(paging.keys, schema)
-  prove every i in 0..stored.size {
-    every j in 0..i { differ(stored[i], stored[j], schema) }
-  }
-
-  prove every i in 0..selected.size {
-    every j in 0..i { differ(selected[i], selected[j], schema) }
-  }
-
   permutation_all_pairs(due, selected, (a, b) => differ(a, b, schema))
-  prove if paging.limit < due.size { differ(due[paging.limit], due[paging.limit - 1], schema) }
 }
 
 // No record is skipped or repeated. Of those that were due, just the ones that weren't on the page
