@@ -44,8 +44,8 @@ The store is asked for `price <= 19`, sorted by price, with no limit. The local 
 ## Requests
 - A **filter** is a `field` with a test, or an `all_of`, `any_of` or `negation` of other filters.
 - The **tests** are `equal`, `less`, `at_most`, `greater`, `at_least`, `one_of`, `starts_with`, `contains`, `not_equal`, `not_one_of`, `not_starts_with`, `not_contains`, `is_missing` and `is_present`.
-- A **value** is a `bool`, `int`, finite `float`, `text` or `time`, and has to be of its field's kind. Texts compare by their bytes. A time is a whole number of microseconds. Further digits in JSON are dropped, and are never rounded up or refused.
-- **A large int is written as text,** as in `{"big_int": "1800000000000000200"}`, since a browser would round it as a number. That's how the package writes every int value beyond ±9007199254740991, in a position, a filter or a record. It's still an `int`, and both forms are accepted wherever an int value is, whatever its size. The text is decimal digits with an optional sign, and has to fit in 64 bits.
+- A **value** is a `bool`, `int`, finite `float`, `text` or `time`, and has to be of its field's kind, so an int won't do for a float field. Texts compare by their bytes. A time is a whole number of microseconds. Further digits in JSON are dropped, and are never rounded up or refused.
+- **A large int is written as text,** as in `{"big_int": "1800000000000000200"}`, since a browser would round it as a number. That's how the package writes every int value beyond ±9007199254740991, in a position, a filter or a record. It's still an `int`, and both forms are accepted wherever an int value is, whatever its size. The text is decimal digits with an optional sign, and has to fit in 64 bits. A request's `limit` isn't a value, so it's always a plain number.
 - **Missing values** work as in SQL. Neither `price < 5` nor its negation selects a record with no price. Each sort key says whether such records go first or last.
 - **Complexity** is limited by `plan`'s last argument. `Limits {}` allows 16 levels, 100 nodes, 1000 values, 1000 bytes in each text, and 8 sort keys.
 
@@ -77,12 +77,6 @@ fn all_by_price(fetch: fn(Stage) -> List<Record>) -> List<Record> {
 - A **position** has one entry for each key of the full sort, which is a value, or null for a missing one. A page has the first `limit` selected records that come strictly after it, and no record need be there. `"after": null` is a JSON error.
 - Neither the position nor the added key counts toward `Limits`.
 
-After the other checks, a paged request is refused for the first of these:
-1. The client may not filter by one of its sort keys, since a made-up position would act as a filter: `can't filter by "cost"`.
-2. No key is unique, and none can be added: `can't page through these records`.
-3. The row limit is absent or 0: `paging needs a row limit of at least 1`.
-4. The position has the wrong number of entries, a value of the wrong kind, or null for a required field: `the position doesn't suit the sort`.
-
 ### What each page costs
 "After `[10, 4]`" becomes the filter `price >= 10 and (price > 10 or id > 4)`, and the source gets as much of it as it would of any other. If records with no price are still to come, each test of the price also has `or price is_missing`, unless the client's filter needs a price. The added key counts toward the source's `max_sort_keys`, so that usually has to be at least 2.
 
@@ -98,6 +92,20 @@ After the other checks, a paged request is refused for the first of these:
 In every row but the first, the source gets no row limit. So a page can cost as much as the whole result, and going through n records can read about n × n / `limit` of them. If `plan.local.sort` is empty, you can stop reading once `limit + 1` records have passed `plan.local.filter.matches`, and give those to `plan.page`.
 
 ## Refusals
+`plan` fails with a `Refusal` if the request has one of these faults. Only the first is reported, in this order:
+1. The request is too complex. The filter is measured first, and then the number of sort keys: `the request is too complex, since max_nodes is 100`.
+2. The filter names a field that's unknown or forbidden: `can't filter by "cost"`. Or one of its tests doesn't suit the field's kind: `the test doesn't suit "price", whose type is int`. The tests are checked from left to right.
+3. The sort names a field that's unknown or forbidden: `can't sort by "cost"`. Its keys are checked from left to right too.
+4. The row limit is negative: `the row limit can't be negative`.
+
+A paged request is then checked for paging's four faults:
+
+5. The client may not filter by one of its sort keys, since a made-up position would act as a filter: `can't filter by "cost"`.
+6. No key is unique, and none can be added: `can't page through these records`.
+7. The row limit is absent or 0: `paging needs a row limit of at least 1`.
+8. The position has the wrong number of entries, a value of the wrong kind, or null for a required field: `the position doesn't suit the sort`.
+
+### Showing a refusal to the client
 A `Refusal` prints as one line of at most 500 bytes for the client, which gives away nothing about a forbidden field. It shows a field's name in quotes, as in `can't filter by "a\"\u000d\u000ab"`:
 - Only the first 64 characters (code points) are shown. If there were more, `...` follows them, inside the quotes.
 - `"` is written as `\"`, and `\` as `\\`.
@@ -106,6 +114,7 @@ A `Refusal` prints as one line of at most 500 bytes for the client, which gives 
 
 The `Refusal` itself holds the whole name, just as the client wrote it, for your program to read.
 
+### Bad JSON
 `Request.from_json` refuses a body with a `json.Error`, which is marked as the client's fault. So a handler in the standard HTTP server needn't catch it, and the client gets 400 with the reason. It prints as one safe line of at most 500 bytes, which `Log.line("{error}")` logs as it is. If it would be longer, it shows only the end of the path to the mistake, and doesn't quote a long unknown name. Its `path` isn't shortened, and may have the client's own text. So may `public_message()` and the server's reply, which show the path, so don't log those.
 
 ### Logging a refusal
@@ -165,12 +174,39 @@ The source sorts if it supports all of the keys, and otherwise doesn't sort at a
 - **List an operator or an order only if the source gives it this package's meaning.** A collation that ignores case doesn't, and nor does a `!=` that matches missing values. Send values as parameters, and escape the wildcards if you use `LIKE`.
 - **Handle each case of `plan.source.filter`.** It has no negation, and no empty list or group. Groups may be nested, and a long list may become a few conditions for each of its values. If it's `nothing`, you needn't ask the source.
 - **Fetch all of `plan.local.fields()`,** since a field that wasn't fetched looks like a missing value. For a paged request, they include the position's fields. The package doesn't remove forbidden fields from the records that it returns.
-- **Limit the size of a request's body.** `from_json` reads all of it before `Limits` apply, and they don't cover a field's name or a position. Planning can take about 20 times a position's size in memory.
-- **Raise `max_values` and `max_nodes` with care.** If the source has no `or`, planning time can grow with their square. For a paged request, it grows with the square of `max_sort_keys` on any source.
-- **To page by a field, keep its values as the schema says.** `plan.page` fails with a `SchemaMismatch` if a record on this page or a later one has a sort value of the wrong kind, or lacks a required one. But it can only report the records that it sees, and a comparison with a position may drop such a record first. It also fails if a page's last record and the next one tie on every key of the full sort, since the next would be lost, and then names that sort's first unique field. A shared value that loses no record isn't reported.
+- **Limit the size of a request's body,** since the package doesn't.
+- **To page by a field, keep its values as the schema says.** `plan.page` fails with a `SchemaMismatch` if a record on this page or a later one has a sort value of the wrong kind, or lacks a required one. It also fails if a page's last record and the next one tie on every key of the full sort, since the next would be lost, and then names that sort's first unique field. A shared value that loses no record isn't reported.
 - **Put your own conditions, such as a tenant's id, in the source's query.** If you drop records after a limit, the page will be short.
 
 To stream records, test each with `plan.local.filter.matches(record)`, and apply the local sort and limit yourself.
+
+## Known limits
+**Reading a request**
+- The lenient `json.decode`, given a record that holds a `Request`, ignores an unknown name. So a misspelled `filter` selects every record. Read such a record with `json.decode_strict`.
+- A handler in the standard HTTP server can't take a `Request` itself as its body. It can take a record that holds one, or pass the body's bytes to `Request.from_json`.
+- `from_json` reads all of a body before `Limits` apply, and they don't cover a field's name or a position. Planning can take about 20 times a position's size in memory.
+
+**Paging**
+- A position isn't tied to a request, so it's accepted with any sort that it suits. If a new unique field changes the added key, an old position may still be accepted, and then repeats records.
+- A time has only microseconds, so a source that compares nanoseconds can repeat records when it's paged by time.
+- A record whose own sort values change between pages may be skipped or repeated.
+- `plan.page` can only report a `SchemaMismatch` in the records that it sees, and a comparison with a position may drop such a record first.
+- Unless the source can do it all, a page can cost as much as the whole result, as "What each page costs" shows.
+
+**The source's share**
+- A list of 1,000 values can become 1,000 conditions or more, which SQLite refuses. A `Source` can't limit how many it's sent, so list `one_of` and `not_one_of` if your store has them, or lower `max_values`.
+- Where branches overlap, a source with `or` can be left with local work that one without it isn't. With only `starts_with`, that happens to `s one_of ["b"] or s starts_with "b"`.
+- Tests aren't combined, so `x >= 1 and x <= 1` isn't sent as `x = 1`. Nor is a value made up, beyond the next int or the end of a prefix's range. So `starts_with "ab" or starts_with "ac"` isn't sent as `starts_with "a"`.
+- A prefix that ends with U+10FFFF, the last character, doesn't become a range, and is tested locally.
+
+**Raising `Limits`**
+- If the source has no `or`, planning time can grow with the square of `max_values` and `max_nodes`. Lists of 15,000 ints in all take about 0.5 s, and 60,000 take 11 s.
+- For a paged request, it grows with the square of `max_sort_keys` on any source. A position for 1,000 keys takes about 0.6 s.
+
+**Refusals**
+- A sort may be offered a field that the client may sort by but not filter by, even if the request is paged. Paging then refuses that field.
+- Only a refusal's `log_line()` is sure to be logged in 500 bytes, as "Logging a refusal" explains.
+- Nothing checks whether the time that a call takes gives away a forbidden field.
 
 ## What's proved
 `plan`, `Plan.page` and `Stage.run` always end, and never panic unless they run out of stack or memory. The rules below are about the calls that finish.
@@ -192,7 +228,7 @@ The proofs start from a `Request`, and not from its JSON. They assume that your 
 
 **Refusals**
 - A request is accepted exactly when it's within the limits, its fields exist and are permitted, each of its values is of its field's kind, its row limit isn't negative, and if it's paged, it has none of paging's four faults.
-- A request that's too complex is told a limit that it really exceeds, and that limit's value. Any other refusal is for the first fault, in the order that NOTES.md gives.
+- A request that's too complex is told a limit that it really exceeds, and that limit's value. Any other refusal is for the first fault, in the order that's given under "Refusals".
 - A suggestion is a real field that's near the client's name, and that the client may use in that place. It's the one that the rule above prefers. A `Refusal` of a field's name holds one whenever there is one, except that paging's four refusals never do.
 - A printed `Refusal` is one line of at most 500 bytes, with none of the characters that are listed above as written with `\u`.
 - A refusal's `log_line()` has at most 500 bytes.
@@ -221,7 +257,7 @@ The proofs start from a `Request`, and not from its JSON. They assume that your 
 - That a JSON error is one safe line that gives a reason, and is logged just as it prints.
 - That the deepest filter allowed fits on the stack, and that planning ends promptly. The slowest requests that we found within the default limits, which hold a megabyte of texts, take about half a second, and a position with 8 MB of them takes less. Looking for a suggestion for a name of 5 MB, among 1,000 fields, takes some milliseconds. test/largest.stet runs them.
 
-The tests also run random requests and sources against a plain model, in tests/model.tests. Nothing checks whether the time that a call takes gives away a forbidden field.
+The tests also run random requests and sources against a plain model, in tests/model.tests.
 
 ## What's checked at run time
 Your own code panics if it makes a `max_depth` outside 1 to 256, a float that isn't finite, a `Stage` with a negative limit, or a `Paging` with a limit below 1 or without a field for each key. Each walk of a filter also checks that there's room on the stack.
