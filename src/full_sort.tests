@@ -1,3 +1,4 @@
+import ../tests/helpers { allowing, full_access }
 import ./schemas { Field }
 
 const unique = Field { kind: :int, is_unique: true }
@@ -13,10 +14,6 @@ const schema = Schema.of_pairs([
   ("B", Field { kind: :int, is_required: true }),
 ])
 
-fn allowing(names: [Text]) -> Access {
-  Access { filterable: Set.of(names), sortable: Set.of(names) }
-}
-
 fn added_to(sort: [SortKey], access: Access) -> SortKey? {
   keys = try full_sort(sort, schema, access)
   expect keys.size == sort.size + 1 and keys[..sort.size] == sort
@@ -26,11 +23,11 @@ fn added_to(sort: [SortKey], access: Access) -> SortKey? {
 test "a sort that has a unique key anywhere is left as it is" {
   (price, sku) = (SortKey { field: "price" }, SortKey { field: "sku", order: each(Order.all) })
   sort: List<SortKey> = each([sku], [price, sku], [sku, price])
-  expect full_sort(sort, schema, allowing(schema.keys())) == sort
+  expect full_sort(sort, schema, full_access(schema)) == sort
 }
 
 test "the key that's added is the first unique one by its name's bytes" {
-  expect added_to([], allowing(schema.keys())) == SortKey { field: "Z" }
+  expect added_to([], full_access(schema)) == SortKey { field: "Z" }
   expect added_to([], allowing(["B", "sku", "id", "code"])) == SortKey { field: "code" }
 }
 

@@ -1,9 +1,8 @@
 import random
+import ../tests/helpers { unable }
 import ../tests/model
 import ../tests/samples { schema }
 import ./sorting { Order }
-
-const unable = Source { columns: Map() }
 
 fn after_count(order: Order, count: Value?, filter: Predicate = :everything) -> Text {
   keys = [SortKey { field: "count", order }, SortKey { field: "id" }]

@@ -1,10 +1,11 @@
 // Runs plans on a strict source, which fails the test if it's asked for anything that it lacks.
 
 import pushdown {
-  Access, Column, Condition, Field, Filter, Operator, Order, Predicate, Record, Request, Schema,
-  SortKey, Source, Stage, Value,
+  Column, Condition, Field, Filter, Order, Predicate, Record, Request, Schema, SortKey, Source,
+  Stage, Value,
 }
 import random
+import ./helpers { able_for, full_access }
 import ./model
 import ./samples { access, schema }
 
@@ -79,14 +80,7 @@ test "the source sorts only if it lists that order for that field" {
 
 test "a source that has everything is left nothing to do" (seed: u64) {
   var rng = random.new(seed)
-  column = Column { operators: Operator.all, orders: Order.all }
-  source = Source {
-    columns: Map.of(schema.keys(), name => (name, column)),
-    has_or: true,
-    has_limit: true,
-    max_sort_keys: 8,
-  }
-
+  source = able_for(schema)
   request = samples.random_request(edit rng)
   divided = pushdown.plan(request, schema, access, source)
   expect divided.local == Stage {}
@@ -120,7 +114,7 @@ test "with no `or`, a source gets the bound on the first key if one comparison s
   key = SortKey { field: "x", order: each(Order.all) }
   x = Field { kind: entry.kind(), is_required: each(false, true) }
   fields = Schema.of_pairs([("x", x), ("id", samples.paged_schema["id"])])
-  allowed = Access { filterable: Set.of(fields.keys()), sortable: Set.of(fields.keys()) }
+  allowed = full_access(fields)
   request = Request { sort: [key], limit: 1, after: [entry, :int(0)] }
 
   (operands, others) = values_near(entry)

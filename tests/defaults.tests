@@ -5,10 +5,11 @@ import pushdown {
   Column, Depth, Field, Filter, Finite, LimitName, Limits, Plan, Request, SortKey, Source, Stage,
   Value,
 }
+import ./helpers { unable }
 import ./samples { access, schema }
 
 // This passes no limits, so it gets those that `plan` chooses.
-fn plan(request: Request, source: Source = Source { columns: Map() }) -> Plan {
+fn plan(request: Request, source: Source = unable) -> Plan {
   pushdown.plan(request, schema, access, source)
 }
 

@@ -4,22 +4,16 @@ import json
 import pushdown { Page, Position, Record, Request, SchemaMismatch, Source, Value }
 import random { Rng }
 import ./browser { through_doubles }
+import ./helpers { ids, serve }
 import ./model
 import ./samples { access, paged_schema }
 
-// The request comes from a browser. The source keeps its records in no order, and returns just the
-// fields that it's told to.
-fn serve(edit rng: Rng, request: Request, source: Source, take stored: List<Record>) -> Page {
+// The request comes from a browser, and the source keeps its records in no order.
+fn browse(edit rng: Rng, request: Request, source: Source, take stored: List<Record>) -> Page {
   rng.shuffle(edit stored)
   body = through_doubles(json.encode_deep(request))
-  divided = pushdown.plan(Request.from_json(body), paged_schema, access, source)
-  needed = divided.local.fields()
-  var fetched = divided.source.run(stored)
-  for edit record in fetched { record.retain((name, _) => needed.has(name)) }
-  divided.page(fetched)
+  serve(pushdown.plan(Request.from_json(body), paged_schema, access, source), stored)
 }
-
-fn ids(records: [Record]) -> List<Value> { records.map(record => record["id"]) }
 
 test "a page and its next position are the model's" (seed: u64) {
   var rng = random.new(seed)
@@ -27,7 +21,7 @@ test "a page and its next position are the model's" (seed: u64) {
   for _ in 0..10 {
     request = samples.random_paged_request(edit rng)
     limit = request.limit else panic("it's paged")
-    page = serve(edit rng, request, samples.random_source(edit rng), stored)
+    page = browse(edit rng, request, samples.random_source(edit rng), stored)
     due = model.still_due(request, stored)
     expect ids(page.records) == ids(due.first_items(limit))
     if due.size > limit {
@@ -47,10 +41,10 @@ test "a record that stays is on exactly one page, in order, whatever comes and g
   others = everything.filter(record => not staying.has(record))
   first = Request { ..samples.random_paged_request(edit rng), after: [] }
 
-  var request = copy first, seen = List<Value>()
+  var request = copy first, seen = List<Int>()
   loop {
     stored = staying + others.filter(_ => rng.below(2) == 0)
-    page = serve(edit rng, request, samples.random_source(edit rng), stored)
+    page = browse(edit rng, request, samples.random_source(edit rng), stored)
     seen.extend(ids(page.records))
     expect seen.size <= everything.size
     request.after = page.next else break
@@ -58,9 +52,8 @@ test "a record that stays is on exactly one page, in order, whatever comes and g
   }
 
   whole = Request { filter: first.filter, sort: model.full_sort(first.sort) }
-  expected =
-    model.answer(whole, everything).filter(record => staying.has(record) or seen.has(record["id"]))
-  expect seen == ids(expected)
+  expect seen
+    == ids(model.answer(whole, everything)).filter(id => ids(staying).has(id) or seen.has(id))
 }
 
 test "if ids are shared, each record is on one page, until one would be lost" (seed: u64) {
@@ -74,11 +67,11 @@ test "if ids are shared, each record is on one page, until one would be lost" (s
   loop {
     source = samples.random_source(edit rng)
     if due.size > limit and model.tie(due[limit - 1], due[limit], model.full_sort(request.sort)) {
-      expect serve(edit rng, request, source, stored) fails SchemaMismatch { field: "id" }
+      expect browse(edit rng, request, source, stored) fails SchemaMismatch { field: "id" }
       return
     }
 
-    page = serve(edit rng, request, source, stored)
+    page = browse(edit rng, request, source, stored)
     expect ids(page.records) == ids(due.first_items(limit))
     due.remove_range(0, page.records.size)
     request.after = page.next else break

@@ -3,10 +3,10 @@
 import bytes { Bytes }
 import codec
 import json
-import pushdown { Limits, Order, Position, Record, Request, SortKey, Source, Test, Value }
+import pushdown { Limits, Order, Position, Record, Request, SortKey, Test, Value }
 import random { Rng }
-import system { FakeLog }
 import ./browser { through_doubles }
+import ./helpers { logged, unable }
 import ./samples { access, schema }
 
 fn with_filter(filter: Str) -> Text { `{"filter": ` + filter + "}" }
@@ -104,7 +104,7 @@ test "a time that's half a microsecond after a record's is equal to it" {
   body = with_filter(`{"field": ["added", {"` + operator + `": ` + value + "}]}")
   record = Record.of_pairs([("added", :time(Moment.from_seconds(1_577_836_800)))])
 
-  divided = pushdown.plan(Request.from_json(body), schema, access, Source { columns: Map() })
+  divided = pushdown.plan(Request.from_json(body), schema, access, unable)
   expect divided.local.run(divided.source.run([record])).size == count
 }
 
@@ -168,7 +168,7 @@ test "JSON may be as deep as the largest max_depth, and no deeper" {
 
   request = Request.from_json(with_filter(deepest))
   roomy = Limits { max_depth: 256, max_nodes: 256 }
-  expect pushdown.plan(request, schema, access, Source { columns: Map() }, roomy) succeeds
+  expect pushdown.plan(request, schema, access, unable, roomy) succeeds
   expect Request.from_json(with_filter(opening + deepest + closing)) fails json.Error { .. }
 }
 
@@ -210,10 +210,7 @@ fn expect_short_line(error: json.Error) {
   expect printed.size <= 500
   expect printed.bytes.all(byte => byte is ' '..='~')
   expect not "{error.reason}".is_blank() and printed.ends_with("{error.reason}")
-
-  var log = FakeLog.new()
-  with Log = edit log { Log.line("{error}") }
-  expect log.lines == [printed]
+  expect logged("{error}") == printed
 }
 
 const odd_text = "?\"\r\n\u{1b}\u{7f}\u{85}\u{2028}\u{202e}\u{2066}".repeat(40)

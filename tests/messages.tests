@@ -1,8 +1,8 @@
 // What a service logs and sends back when it refuses a request.
 
 import json
-import pushdown { Access, Field, Refusal, Request, Schema, SchemaMismatch, SortKey, Source, Test }
-import system { FakeLog }
+import pushdown { Access, Field, Refusal, Schema, SchemaMismatch }
+import ./helpers { filtering, logged, message, refusal_of, sorting, unable }
 
 const long_name = "k".repeat(70)
 
@@ -10,90 +10,76 @@ const schema =
   Schema.of_pairs([(long_name, Field { kind: :int }), ("pay\trate", Field { kind: :int })])
 
 const access = Access { filterable: Set.of([long_name]), sortable: Set() }
-const source = Source { columns: Map() }
-
-fn filtering(name: Str, test: Test = :is_present) -> Request {
-  Request { filter: :field(name, test) }
-}
-
-fn sorting(name: Str) -> Request { Request { sort: [SortKey { field: name }] } }
-
-fn refusal_of(request: Request, fields: Schema = schema) -> Refusal {
-  _ = pushdown.plan(request, fields, access, source) catch refusal { return refusal }
-  panic("the request should be refused")
-}
-
-fn message(request: Request, fields: Schema = schema) -> Text { "{refusal_of(request, fields)}" }
 
 test "a name can't end its quotes or its line, and the refusal still holds it" {
   request = filtering("a\"\r\nb")
-  expect message(request) == `can't filter by "a\"\u000d\u000ab"`
-  expect refusal_of(request) == :cannot_filter("a\"\r\nb", none)
+  expect message(request, schema, access) == `can't filter by "a\"\u000d\u000ab"`
+  expect refusal_of(request, schema, access) == :cannot_filter("a\"\r\nb", none)
 }
 
 test "a name can't drive a terminal or reorder text, but keeps its letters and its markup" {
-  expect message(sorting("цена\\\u{1b}\u{85}\u{202e}<b>"))
+  expect message(sorting("цена\\\u{1b}\u{85}\u{202e}<b>"), schema, access)
     == `can't sort by "цена\\\u001b\u0085\u202e<b>"`
 }
 
-expect message(filtering("")) == `can't filter by ""`
-expect message(filtering("x".repeat(64))) == `can't filter by "` + "x".repeat(64) + `"`
+expect message(filtering(""), schema, access) == `can't filter by ""`
+
+expect message(filtering("x".repeat(64)), schema, access)
+  == `can't filter by "` + "x".repeat(64) + `"`
 
 test "a longer name is cut after 64 characters, and the refusal still holds it" {
   name = "x".repeat(each(65, 5_000_000))
-  printed = message(filtering(name))
+  printed = message(filtering(name), schema, access)
   expect printed.size == 85
   expect printed == `can't filter by "` + "x".repeat(64) + `..."`
-  expect refusal_of(filtering(name)) == :cannot_filter(name, none)
+  expect refusal_of(filtering(name), schema, access) == :cannot_filter(name, none)
 }
 
 test "a name is cut by its characters, before they're escaped" {
   (char, shown) = each(("я", "я"), ("\n", `\u000a`))
-  expect message(sorting(char.repeat(65))) == `can't sort by "` + shown.repeat(64) + `..."`
+  expect message(sorting(char.repeat(65)), schema, access)
+    == `can't sort by "` + shown.repeat(64) + `..."`
 }
 
 test "a field is looked up by its whole name" {
-  expect pushdown.plan(filtering(long_name, :less(:int(5))), schema, access, source) succeeds
-  expect message(filtering(long_name, :equal(:text("5"))))
+  expect pushdown.plan(filtering(long_name, :less(:int(5))), schema, access, unable) succeeds
+  expect message(filtering(long_name, :equal(:text("5"))), schema, access)
     == `the test doesn't suit "` + "k".repeat(64) + `...", whose type is int`
-  expect refusal_of(filtering("k".repeat(71))) == :cannot_filter("k".repeat(71), long_name)
+  expect refusal_of(filtering("k".repeat(71)), schema, access)
+    == :cannot_filter("k".repeat(71), long_name)
 }
 
 test "a forbidden field's name is shown just as an unknown one's is" {
   fields = each(schema, Schema())
-  expect message(filtering("pay\trate"), fields) == `can't filter by "pay\u0009rate"`
+  expect message(filtering("pay\trate"), fields, access) == `can't filter by "pay\u0009rate"`
 }
 
-// The refusal for a name that's one slip from the only field.
-fn misspelling(name: Str, field: Str, is_sort: Bool = false) -> Refusal {
-  fields = Schema.of_pairs([(field, Field { kind: :int })])
-  allowed = Access { filterable: Set.of(fields.keys()), sortable: Set.of(fields.keys()) }
-  request = if is_sort { sorting(name) } else { filtering(name) }
-  _ = pushdown.plan(request, fields, allowed, source) catch refusal { return refusal }
-  panic("the request should be refused")
-}
+// A schema whose only field is the one to be suggested.
+fn only(field: Str) -> Schema { Schema.of_pairs([(field, Field { kind: :int })]) }
 
 test "a suggestion is escaped and cut just as the client's name is" {
-  refusal = misspelling("a\"b", "a\"\nb")
+  refusal = refusal_of(filtering("a\"b"), only("a\"\nb"))
   expect "{refusal}" == `can't filter by "a\"b"; did you mean "a\"\u000ab"?`
   expect refusal == :cannot_filter("a\"b", "a\"\nb")
 
   cut = `"` + "k".repeat(64) + `..."`
-  expect message(filtering("k".repeat(71))) == "can't filter by {cut}; did you mean {cut}?"
+  expect message(filtering("k".repeat(71)), schema, access)
+    == "can't filter by {cut}; did you mean {cut}?"
 }
 
 test "a suggestion is printed if the message then has 500 bytes, but not if it has 501" {
   (is_sort, start, padding) =
     each((false, "can't filter by ", "aaaa"), (true, "can't sort by ", "aaaaa"))
   name = "😀".repeat(57) + padding
-  fitting = "{misspelling(name, name[..name.size - 1] + "b", is_sort)}"
+  request = if is_sort { sorting(name) } else { filtering(name) }
+  fitting = message(request, only(name[..name.size - 1] + "b"))
   expect fitting.size == 500 and fitting.ends_with(`ab"?`)
-  expect "{misspelling(name, name + "b", is_sort)}" == "{start}\"{name}\""
+  expect message(request, only(name + "b")) == "{start}\"{name}\""
 }
 
 test "the refusal still holds a suggestion that's too long to print" {
   (char, shown) = each(("😀", "😀"), ("\n", `\u000a`))
-  refusal = misspelling(char.repeat(65), char.repeat(66))
+  refusal = refusal_of(filtering(char.repeat(65)), only(char.repeat(66)))
   expect "{refusal}" == `can't filter by "` + shown.repeat(64) + `..."`
   expect refusal == :cannot_filter(char.repeat(65), char.repeat(66))
 }
@@ -136,21 +122,17 @@ test "every character is shown as it is, apart from those that have to be escape
     == ranges.flat_map(((first, last)) => List.filled_by(last - first + 1, i => first + i))
 }
 
-// The one line that a service logs, if it does as README.md shows.
-fn logged(refusal: Refusal) -> Text {
-  var log = FakeLog.new()
-  with Log = edit log { Log.line(refusal.log_line()) }
-  expect log.lines.size == 1
-  log.lines[0]
-}
+// What a service logs, if it does as README.md shows.
+fn in_log(refusal: Refusal) -> Text { logged(refusal.log_line()) }
 
-expect logged(misspelling("titel", "title")) == `can't filter by "titel"; did you mean "title"?`
+expect in_log(refusal_of(filtering("titel"), only("title")))
+  == `can't filter by "titel"; did you mean "title"?`
 
 test "a name that's all escapes is logged in 500 bytes, and the client's message keeps its size" {
   (name, size) = each((`"`.repeat(64), 146), ("\n".repeat(65), 405), ("\u{200f}".repeat(65), 213))
 
-  expect message(filtering(name)).size == size
-  expect logged(refusal_of(filtering(name))).size <= 500
+  expect message(filtering(name), schema, access).size == size
+  expect in_log(refusal_of(filtering(name), schema, access)).size <= 500
 }
 
 fn expect_short_safe_line(line: Str) {
@@ -169,21 +151,21 @@ fn with_names(refusal: Refusal, name: Str, other: Str) -> Refusal {
 
 test "any refusal is logged as one short, safe line" (refusal: Refusal, runs: List<(Char, u8)>) {
   name = Text.from_chars(runs.flat_map(((char, count)) => List.filled(count, char)))
-  expect_short_safe_line(logged(refusal))
-  expect_short_safe_line(logged(with_names(refusal, name, name)))
+  expect_short_safe_line(in_log(refusal))
+  expect_short_safe_line(in_log(with_names(refusal, name, name)))
 }
 
 test "with plain names, the log reads as the client's message does" (refusal: Refusal, at: u8) {
   letters = "aZ_09".repeat(64)[at..]
   for size in 0..=64 {
     plain = with_names(refusal, letters[..size], letters[..max(size, 64 - size)])
-    expect logged(plain) == "{plain}"
+    expect in_log(plain) == "{plain}"
   }
 }
 
 test "any other name is escaped once, and says if it was cut" (runs: List<(Char, u8)>) {
   name = Text.from_chars(runs.flat_map(((char, count)) => List.filled(count, char)))
-  line = logged(:cannot_sort(name, none))
+  line = in_log(:cannot_sort(name, none))
   start = name.first_bytes(64)
   shown = if start == name { name } else { start + "..." }
   quoted: LogLine = "{shown}"
@@ -193,14 +175,12 @@ test "any other name is escaped once, and says if it was cut" (runs: List<(Char,
 test "a suggestion is logged unless it would take the line past 500 bytes" {
   name = "\n".repeat(58)
   shown = `"` + `\x0a`.repeat(58) + `"`
-  fitting = logged(:cannot_filter(name, name))
+  fitting = in_log(:cannot_filter(name, name))
   expect fitting == "can't filter by {shown}; did you mean {shown}?" and fitting.size == 500
-  expect logged(:cannot_filter(name, name + "a")) == "can't filter by {shown}"
+  expect in_log(:cannot_filter(name, name + "a")) == "can't filter by {shown}"
 }
 
 test "a mismatch is logged as it prints" {
   mismatch = SchemaMismatch { field: "id" }
-  var log = FakeLog.new()
-  with Log = edit log { Log.line("{mismatch}") }
-  expect log.lines == [`a record's value for "id" isn't what the schema says`]
+  expect logged("{mismatch}") == `a record's value for "id" isn't what the schema says`
 }

@@ -2,14 +2,15 @@
 
 import json
 import pushdown {
-  Access, Column, Field, Filter, Kind, Limits, Operator, Order, Page, Plan, Position, Record,
-  Request, Schema, SchemaMismatch, SortKey, Source, Value,
+  Column, Field, Filter, Limits, Page, Plan, Position, Record, Request, Schema, SchemaMismatch,
+  SortKey, Source, Value,
 }
 import ./browser { through_doubles }
+import ./helpers { able_for, allowing, full_access, ids, message, paging, serve, unable }
 
 const unique = Field { kind: :int, is_unique: true }
 const schema = Schema.of_pairs([("id", unique), ("price", Field { kind: :int })])
-const access = Access { filterable: Set.of(["id", "price"]), sortable: Set.of(["id", "price"]) }
+const access = full_access(schema)
 
 fn item(id: Int, price: Int?) -> Record {
   var record = Record.of_pairs([("id", :int(id))])
@@ -27,36 +28,22 @@ const items: List<Record> = [
   item(7, 20),
 ]
 
-fn source_with(column: Column, has_or: Bool) -> Source {
-  columns = Map.of(schema.keys(), name => (name, column))
-  Source { columns, has_or, has_limit: true, max_sort_keys: 2 }
-}
-
-const able = source_with(Column { operators: Operator.all, orders: Order.all }, true)
-const unable = Source { columns: Map() }
-
-const by_price = Request { sort: [SortKey { field: "price" }], limit: 3, after: [] }
+const able = able_for(schema, max_sort_keys: 2)
+const by_price = paging("price", 3)
 
 fn at(entries: [Int?]) -> Position { entries.map(entry => entry.map(n => Value.int(n))) }
 fn plan(request: Request, source: Source) -> Plan { pushdown.plan(request, schema, access, source) }
-
-// The source returns just the fields that it's told to.
-fn serve(divided: Plan, stored: List<Record>) -> Page {
-  var fetched = divided.source.run(stored)
-  for edit record in fetched { record.retain((name, _) => divided.local.fields().has(name)) }
-  divided.page(fetched)
-}
 
 fn bare(entry: Value?) -> Text {
   value = entry else return "null"
   if value is :int(n) { "{n}" } else { "{value}" }
 }
 
-fn ids(records: [Record]) -> Text { records.map(record => bare(record["id"])).join(" ") }
-
+// The page's ids, and then any next position, as in "3 1 4 [10, 4]".
 fn shown(page: Page) -> Text {
-  next = page.next else return ids(page.records)
-  "{ids(page.records)} [{next.map(entry => bare(entry)).join(", ")}]"
+  listed = ids(page.records).map(id => "{id}").join(" ")
+  next = page.next else return listed
+  "{listed} [{next.map(entry => bare(entry)).join(", ")}]"
 }
 
 // Follows the positions to the last page, and passes each through JSON.
@@ -122,35 +109,30 @@ test "a request with no `after` has no next position, and its ties stay in the s
   expect shown(divided.page(divided.source.run(items.reversed()))) == "3 6 4"
 }
 
-const comparing = Column {
-  operators: [:equal, :greater, :at_least],
-  orders: [:ascending_missing_last],
+fn comparing(has_or: Bool) -> Source {
+  column = Column { operators: [:equal, :greater, :at_least], orders: [:ascending_missing_last] }
+  Source { ..able, columns: Map.of(schema.keys(), name => (name, column)), has_or }
 }
 
 test "a source needs no test for missing values if the filter rules them out" {
   has_or = each(true, false)
   filter = Filter.field("price", :greater(:int(0)))
   request = Request { ..by_price, filter, limit: 1, after: at([10, 4]) }
-  divided = plan(request, source_with(comparing, has_or))
+  divided = plan(request, comparing(has_or))
   expect shown(serve(divided, items)) == "6 [10, 6]"
   if has_or {
     expect divided.local.filter is :everything and divided.local.sort.is_empty()
     expect divided.source.limit == 2
   } else {
-    expect divided.source.limit is none and ids(divided.source.run(items)) == "1 4 6 7"
+    expect divided.source.limit is none and ids(divided.source.run(items)) == [1, 4, 6, 7]
   }
 }
 
 test "a source needs no `or` to page by a unique key alone" {
-  divided = plan(Request { limit: 2, after: at([4]) }, source_with(comparing, false))
+  divided = plan(Request { limit: 2, after: at([4]) }, comparing(has_or: false))
   expect "{divided.source.filter}" == "id greater(int(4))"
   expect divided.source.sort == [SortKey { field: "id" }] and divided.source.limit == 3
   expect shown(serve(divided, items)) == "5 6 [6]"
-}
-
-fn message(request: Request, fields: Schema = schema, allowed: Access = access) -> Text {
-  _ = pushdown.plan(request, fields, allowed, able) catch refusal { return "{refusal}" }
-  "accepted"
 }
 
 test "a client can't page by a field that it may only sort by" {
@@ -158,34 +140,38 @@ test "a client can't page by a field that it may only sort by" {
   fields["cost"] = Field { kind: :int }
   allowed.sortable.add("cost")
   request = Request { sort: [SortKey { field: "cost" }], limit: 3 }
-  expect message(request, fields, allowed) == "accepted"
-  expect message(Request { ..request, after: [] }, fields, allowed) == `can't filter by "cost"`
+  expect pushdown.plan(request, fields, allowed, able) succeeds
+  expect message(Request { ..request, after: [] }, fields, allowed, able)
+    == `can't filter by "cost"`
 }
 
 test "a forbidden unique field is like one that doesn't exist" {
   fields = each(schema, Schema.of_pairs([("price", Field { kind: :int })]))
-  no_id = Access { filterable: Set.of(["price"]), sortable: Set.of(["price"]) }
-  expect message(by_price, fields, no_id) == "can't page through these records"
+  expect message(by_price, fields, allowing(["price"]), able) == "can't page through these records"
 }
 
 test "a forbidden unique field is passed over for the next by name" {
   var fields = schema
   for name in ["sku", "a", "code"] { fields[name] = unique }
-  names = Set.of(fields.keys().filter(name => name != "a"))
-  divided = pushdown.plan(by_price, fields, Access { filterable: names, sortable: names }, unable)
+  allowed = allowing(fields.keys().filter(name => name != "a"))
+  divided = pushdown.plan(by_price, fields, allowed, unable)
   expect divided.local.sort.map(key => key.field) == ["price", "code"]
 }
 
 test "a position has to suit the full sort" {
   after: Position = each(at([10]), at([10, 4, 1]), [:text("10"), :int(4)], at([10, none]))
-  expect message(Request { ..by_price, after }) == "the position doesn't suit the sort"
+  expect message(Request { ..by_price, after }, schema, access, able)
+    == "the position doesn't suit the sort"
 }
 
 test "the row limit is checked before the position" {
-  request = Request { ..by_price, after: at([10]) }
-  expect message(Request { ..request, limit: 0 }) == "paging needs a row limit of at least 1"
-  expect message(Request { ..request, limit: none }) == "paging needs a row limit of at least 1"
-  expect message(Request { ..request, limit: -1 }) == "the row limit can't be negative"
+  (limit, expected) = each(
+    (some(0), "paging needs a row limit of at least 1"),
+    (none, "paging needs a row limit of at least 1"),
+    (some(-1), "the row limit can't be negative"),
+  )
+
+  expect message(Request { ..by_price, limit, after: at([10]) }, schema, access, able) == expected
 }
 
 fn time(micros: Int) -> Value {
@@ -209,7 +195,7 @@ test "a position comes back from JSON exactly, and doesn't count toward the limi
     pushdown.plan(asked, fields, access, source, limits)
   })
 
-  expect pages.map(page => ids(page.records)) == ["3", "2", "1"]
+  expect pages.map(page => ids(page.records)) == [[3], [2], [1]]
 }
 
 const first_large_id = 1_800_000_000_000_000_000
@@ -226,18 +212,18 @@ test "a browser gets every record, even if the ids have 19 digits" {
 
   next = first.next else panic("more records follow")
   second = three_large_items(through_doubles(json.encode(next)), source)
-  expect shown(second) == ids(large_items[3..])
+  expect ids(second.records) == ids(large_items[3..]) and second.next is none
 }
 
 test "a position with a large plain number is read exactly" {
   page = three_large_items(`[{"int":1800000000000000200}]`, each(able, unable))
-  expect shown(page) == ids(large_items[3..])
+  expect ids(page.records) == ids(large_items[3..]) and page.next is none
 }
 
 test "a filter takes a large id as text" {
   body = `{"filter": {"field": ["id", {"equal": {"big_int": "1800000000000000200"}}]}}`
   divided = plan(Request.from_json(through_doubles(body)), each(able, unable))
-  expect ids(divided.local.run(divided.source.run(large_items))) == "1800000000000000200"
+  expect ids(divided.local.run(divided.source.run(large_items))) == [1800000000000000200]
 }
 
 test "a selected record that can't have a position is reported, wherever it's sorted" {
@@ -290,9 +276,9 @@ test "two that differ by another key each get a page" {
 
 test "a tie names the full sort's first unique field" {
   fields = Schema.of_pairs([("id", unique), ("sku", unique), ("price", Field { kind: :float })])
-  allowed = Access { filterable: Set.of(fields.keys()), sortable: Set.of(fields.keys()) }
   sort = ["price", "sku", "id"].map(field => SortKey { field })
-  divided = pushdown.plan(Request { sort, limit: 1, after: [] }, fields, allowed, unable)
+  divided =
+    pushdown.plan(Request { sort, limit: 1, after: [] }, fields, full_access(fields), unable)
 
   // These two prices tie, though they're written differently.
   records = [0.0, -0.0].map(price => {

@@ -1,9 +1,8 @@
 // Tests the package as its users see it.
 
-import pushdown {
-  Access, Column, Field, Filter, Limits, Order, Plan, Request, Schema, SortKey, Source,
-}
+import pushdown { Column, Field, Filter, Limits, Order, Plan, Request, Schema, SortKey, Source }
 import random
+import ./helpers { allowing, ids }
 import ./model
 import ./samples { access, random_request, schema }
 
@@ -140,15 +139,13 @@ test "the local stage needs only the fields that it names" (seed: u64) {
   needed = divided.local.fields() + ["id"]
   var fetched = divided.source.run(records)
   for edit record in fetched { record.retain((name, _) => needed.has(name)) }
-  expect divided.local.run(fetched).map(record => record["id"])
-    == model.answer(request, records).map(record => record["id"])
+  expect ids(divided.local.run(fetched)) == ids(model.answer(request, records))
 }
 
 test "neither stage reads a forbidden field" (seed: u64) {
   var rng = random.new(seed)
   hidden = samples.pick(edit rng, samples.field_names)
-  others = Set.of(schema.keys().filter(name => name != hidden))
-  narrow = Access { filterable: others, sortable: others }
+  narrow = allowing(schema.keys().filter(name => name != hidden))
   divided = pushdown.plan(
     random_request(edit rng),
     schema,

@@ -1,10 +1,10 @@
 // Random filters and records. They use so few fields and values that they often overlap.
 
 import pushdown {
-  Access, Column, Field, Filter, Operator, Order, Record, Request, Schema, SortKey, Source, Test,
-  Value,
+  Column, Field, Filter, Operator, Order, Record, Request, Schema, SortKey, Source, Test, Value,
 }
 import random { Rng }
+import ./helpers { full_access }
 import ./model
 
 pub const schema = Schema.of_pairs([
@@ -20,7 +20,7 @@ pub const schema = Schema.of_pairs([
 pub const paged_schema =
   Schema.of_pairs(schema.map((name, field) => (name, Field { ..field, is_unique: name == "id" })))
 
-pub const access = Access { filterable: Set.of(schema.keys()), sortable: Set.of(schema.keys()) }
+pub const access = full_access(schema)
 
 pub const field_names: List<Text> = ["count", "name", "weight", "is_new", "added"]
 

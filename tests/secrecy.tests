@@ -1,7 +1,8 @@
 // What a client can find out about the fields that are forbidden to it.
 
-import pushdown { Access, Field, Kind, Request, Schema, SortKey, Source, Stage }
+import pushdown { Access, Field, Kind, Request, Schema, Source, Stage }
 import random
+import ./helpers { allowing, filtering, message, paging, sorting }
 import ./samples { access, field_names, schema }
 
 type Outcome = planned(source: Stage, local: Stage) | refused(Text)
@@ -20,7 +21,7 @@ test "a request ends the same way whether a forbidden field exists or not" (seed
   var rng = random.new(seed)
   for _ in 0..10 {
     hidden = samples.pick(edit rng, field_names)
-    narrow = Access { filterable: all_but(hidden), sortable: all_but(hidden) }
+    narrow = allowing(all_but(hidden).keys())
     request = samples.random_request(edit rng)
     source = samples.random_source(edit rng)
 
@@ -48,9 +49,9 @@ test "a field may be forbidden for just filtering, or just sorting" (seed: u64) 
         expect not Stage { filter: stage.filter }.fields().has(unfiltered)
         expect stage.sort.all(key => key.field != unsorted)
       }
-      :refused(message) => {
-        expect message == "can't filter by \"{unfiltered}\""
-          or message == "can't sort by \"{unsorted}\""
+      :refused(reason) => {
+        expect reason == "can't filter by \"{unfiltered}\""
+          or reason == "can't sort by \"{unsorted}\""
       }
     }
   }
@@ -63,7 +64,7 @@ test "a paged request ends the same way whether a forbidden unique field exists 
   var rng = random.new(seed)
   for _ in 0..10 {
     hidden = samples.pick(edit rng, ["added", "count"])
-    narrow = Access { filterable: all_but(hidden), sortable: all_but(hidden) }
+    narrow = allowing(all_but(hidden).keys())
     source = samples.random_source(edit rng)
     var request = samples.random_paged_request(edit rng)
     if rng.below(4) == 0 {
@@ -95,42 +96,33 @@ test "a position has no field that lacks either permission" (seed: u64) {
   }
 }
 
-fn printed(request: Request, names: List<Text>, allowed: Access) -> Text {
-  fields = Map.of(names, name => (name, Field { kind: :int, is_unique: true }))
-  match outcome(request, fields, allowed, Source { columns: Map() }) {
-    :planned(_, _) => "accepted"
-    :refused(message) => message
-  }
+fn unique_ints(names: [Text]) -> Schema {
+  Map.of(names, name => (name, Field { kind: :int, is_unique: true }))
 }
 
-fn filtering(name: Str) -> Request { Request { filter: :field(name, :is_present) } }
-fn sorting(name: Str) -> Request { Request { sort: [SortKey { field: name }] } }
-
 test "a forbidden field isn't suggested, and doesn't hide one that's allowed" {
-  names: List<Text> = each(["cost", "price", "prize"], ["prize"])
-  narrow = Access { filterable: Set.of(["prize"]), sortable: Set.of(["prize"]) }
+  fields = each(unique_ints(["cost", "price", "prize"]), unique_ints(["prize"]))
+  narrow = allowing(["prize"])
   for name in ["cost", "Cost", "cots"] {
-    expect printed(filtering(name), names, narrow) == "can't filter by \"{name}\""
-    expect printed(sorting(name), names, narrow) == "can't sort by \"{name}\""
+    expect message(filtering(name), fields, narrow) == "can't filter by \"{name}\""
+    expect message(sorting(name), fields, narrow) == "can't sort by \"{name}\""
   }
 
   for name in ["price", "PRICE", "prise"] {
     hint = "\"{name}\"; did you mean \"prize\"?"
-    expect printed(filtering(name), names, narrow) == "can't filter by {hint}"
-    expect printed(sorting(name), names, narrow) == "can't sort by {hint}"
+    expect message(filtering(name), fields, narrow) == "can't filter by {hint}"
+    expect message(sorting(name), fields, narrow) == "can't sort by {hint}"
   }
 }
 
 test "a filter and a sort are each offered their own fields, and paging's refusal offers none" {
-  names: List<Text> = ["price", "prize"]
+  fields = unique_ints(["price", "prize"])
   narrow = Access { filterable: Set.of(["price"]), sortable: Set.of(["prize"]) }
-  expect printed(filtering("prize"), names, narrow)
+  expect message(filtering("prize"), fields, narrow)
     == `can't filter by "prize"; did you mean "price"?`
-  expect printed(sorting("price"), names, narrow) == `can't sort by "price"; did you mean "prize"?`
+  expect message(sorting("price"), fields, narrow) == `can't sort by "price"; did you mean "prize"?`
 
-  paged = Request { limit: 1, after: [] }
-  expect printed(Request { ..paged, sort: sorting("price").sort }, names, narrow)
+  expect message(paging("price", 1), fields, narrow)
     == `can't sort by "price"; did you mean "prize"?`
-  expect printed(Request { ..paged, sort: sorting("prize").sort }, names, narrow)
-    == `can't filter by "prize"`
+  expect message(paging("prize", 1), fields, narrow) == `can't filter by "prize"`
 }

@@ -1,16 +1,16 @@
 // A service in the standard HTTP server, whose handler reads its body as README.md's examples do.
 
-import error
-import pushdown { Request, Source }
+import pushdown { Request }
 import server/auth
 import server/http
 import server/scenarios { anonymous, checkpoint }
 import server/verbs { Verbs }
+import ./helpers { unable }
 import ./samples { access, schema }
 
 fn search(_: http.Anyone<http.NoLimit>, body: http.Body) -> http.Response {
   request = Request.from_json(body.bytes)
-  _ = pushdown.plan(request, schema, access, Source { columns: Map() }) catch refusal {
+  _ = pushdown.plan(request, schema, access, unable) catch refusal {
     return http.text(400, "{refusal}")
   }
 

@@ -1,6 +1,7 @@
 // What a client is told when it misspells a field's name.
 
-import pushdown { Access, Field, Filter, Refusal, Request, Schema, SortKey, Source }
+import pushdown { Field, Filter, Request, Schema }
+import ./helpers { filtering, message, paging, refusal_of, sorting }
 
 const schema = Schema.of_pairs([
   ("id", Field { kind: :int, is_unique: true }),
@@ -10,41 +11,25 @@ const schema = Schema.of_pairs([
   ("title", Field { kind: :text }),
 ])
 
-fn full_access(fields: Schema) -> Access {
-  Access { filterable: Set.of(fields.keys()), sortable: Set.of(fields.keys()) }
-}
-
-fn on(name: Str) -> Filter { :field(name, :is_present) }
-fn filtering(name: Str) -> Request { Request { filter: on(name) } }
-fn sorting(name: Str) -> Request { Request { sort: [SortKey { field: name }] } }
-fn paging(name: Str) -> Request { Request { ..sorting(name), limit: 3, after: [] } }
-
-fn refusal_of(request: Request, fields: Schema = schema) -> Refusal {
-  source = Source { columns: Map() }
-  _ = pushdown.plan(request, fields, full_access(fields), source) catch refusal { return refusal }
-  panic("the request should be refused")
-}
-
-fn message(request: Request, fields: Schema = schema) -> Text { "{refusal_of(request, fields)}" }
-
 test "a misspelled name is refused, with the field that was meant" {
-  expect message(filtering("titel")) == `can't filter by "titel"; did you mean "title"?`
-  expect refusal_of(filtering("titel")) == :cannot_filter("titel", "title")
-  for request in [sorting("titel"), paging("titel")] {
-    expect message(request) == `can't sort by "titel"; did you mean "title"?`
-    expect refusal_of(request) == :cannot_sort("titel", "title")
+  expect message(filtering("titel"), schema) == `can't filter by "titel"; did you mean "title"?`
+  expect refusal_of(filtering("titel"), schema) == :cannot_filter("titel", "title")
+  for request in [sorting("titel"), paging("titel", 3)] {
+    expect message(request, schema) == `can't sort by "titel"; did you mean "title"?`
+    expect refusal_of(request, schema) == :cannot_sort("titel", "title")
   }
 
-  expect message(sorting("Price")) == `can't sort by "Price"; did you mean "price"?`
+  expect message(sorting("Price"), schema) == `can't sort by "Price"; did you mean "price"?`
 }
 
 test "with nothing near, there's no suggestion" {
-  expect message(filtering("ttiel")) == `can't filter by "ttiel"`
-  expect refusal_of(filtering("ttiel")) == :cannot_filter("ttiel", none)
+  expect message(filtering("ttiel"), schema) == `can't filter by "ttiel"`
+  expect refusal_of(filtering("ttiel"), schema) == :cannot_filter("ttiel", none)
 }
 
 fn suggested(name: Str) -> Text? {
-  :cannot_filter(_, suggestion) = refusal_of(filtering(name)) else panic("the name is unknown")
+  :cannot_filter(_, suggestion) =
+    refusal_of(filtering(name), schema) else panic("the name is unknown")
   suggestion
 }
 
@@ -74,9 +59,10 @@ test suggested {
 }
 
 test "only the first fault is reported, and a wrong type gets no suggestion" {
-  request = Request { ..sorting("ids"), filter: :all_of([on("prcie"), on("titel")]) }
-  expect message(request) == `can't filter by "prcie"; did you mean "price"?`
-  expect message(Request { filter: :field("price", :equal(:text("5"))) })
+  filter = Filter.all_of([:field("prcie", :is_present), :field("titel", :is_present)])
+  request = Request { ..sorting("ids"), filter }
+  expect message(request, schema) == `can't filter by "prcie"; did you mean "price"?`
+  expect message(filtering("price", :equal(:text("5"))), schema)
     == `the test doesn't suit "price", whose type is int`
 }
 
