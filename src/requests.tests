@@ -106,55 +106,3 @@ test "only the first fault is reported" {
 fn try_faulty(parts: List<Filter>, sort: List<SortKey>) {
   try_request(Request { filter: :any_of(parts), sort, limit: -1 })
 }
-
-fn message(refusal: Refusal) -> Text { "{refusal}" }
-
-test message {
-  :cannot_filter("age", none)   => `can't filter by "age"`
-  :cannot_sort("age", none)     => `can't sort by "age"`
-  :wrong_type("age", :int)      => `the test doesn't suit "age", whose type is int`
-  :negative_limit               => "the row limit can't be negative"
-  :too_complex(:max_nodes, 100) => "the request is too complex, since max_nodes is 100"
-  :cannot_page                  => "can't page through these records"
-  :paging_needs_limit           => "paging needs a row limit of at least 1"
-  :wrong_position               => "the position doesn't suit the sort"
-}
-
-test "a request is read from JSON" {
-  body = """
-    \{
-      "filter": \{"all_of": [
-        \{"field": ["age", \{"less": \{"int": 30}}]},
-        \{"negation": \{"field": ["name", "is_missing"]}}
-      ]},
-      "sort": [\{"field": "name", "order": "descending_missing_last"}],
-      "limit": 10
-    }
-    """
-  expect Request.from_json(body) == Request {
-    filter: :all_of([:field("age", :less(:int(30))), :negation(:field("name", :is_missing))]),
-    sort: [SortKey { field: "name", order: :descending_missing_last }],
-    limit: 10,
-  }
-}
-
-expect Request.from_json(`{}`) == Request {}
-
-test "JSON that could be misread is refused" {
-  body = each(
-    `{"filtre": {"any_of": []}}`,
-    `{"limit": 1, "limit": 2}`,
-    `{"sort": [{"field": "name", "descending": true}]}`,
-    `{"filter": {"all_of": [], "any_of": []}}`,
-    `{"filter": {"field": ["age", {"less": {"int": 1.5}}]}}`,
-    `{"filter": {"field": ["age", {"less": {"float": 1e999}}]}}`,
-    `{"filter": {"field": ["age", {"less": {"float": "NaN"}}]}}`,
-  )
-
-  expect Request.from_json(body) fails json.Error { .. }
-}
-
-test "JSON that's nested very deeply is refused" {
-  body = `{"filter":` + `{"negation":`.repeat(100_000) + `{"all_of":[]}` + "}".repeat(100_001)
-  expect Request.from_json(body) fails json.Error { .. }
-}

@@ -1,4 +1,5 @@
-// The helpers that test files share. Random inputs are in samples.tests.
+// The helpers that test files share. Random inputs are in samples.tests, and AGENTS.md says where a
+// test goes.
 
 import pushdown {
   Access, Column, Operator, Order, Page, Plan, Record, Refusal, Request, Schema, SortKey, Source,
@@ -31,6 +32,11 @@ pub fn sorting(name: Str) -> Request { Request { sort: [SortKey { field: name }]
 
 // The first page of `sorting(name)`.
 pub fn paging(name: Str, limit: Int) -> Request { Request { ..sorting(name), limit, after: [] } }
+
+// Each of these makes a request's body around one piece of JSON.
+pub fn with_filter(filter: Str) -> Text { `{"filter": ` + filter + "}" }
+pub fn with_test(test: Str) -> Text { with_filter(`{"field": ["x", ` + test + "]}") }
+pub fn with_value(value: Str) -> Text { with_test(`{"equal": ` + value + "}") }
 
 // The refusal for a request that should get one. With no `access`, every field is allowed.
 pub fn refusal_of(

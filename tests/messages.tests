@@ -1,4 +1,4 @@
-// What a service logs and sends back when it refuses a request.
+// The wording of refusals, as a service sends them back and as it logs them.
 
 import json
 import pushdown { Access, Field, Refusal, Schema, SchemaMismatch }
@@ -10,6 +10,19 @@ const schema =
   Schema.of_pairs([(long_name, Field { kind: :int }), ("pay\trate", Field { kind: :int })])
 
 const access = Access { filterable: Set.of([long_name]), sortable: Set() }
+
+fn wording(refusal: Refusal) -> Text { "{refusal}" }
+
+test wording {
+  :cannot_filter("age", none)   => `can't filter by "age"`
+  :cannot_sort("age", none)     => `can't sort by "age"`
+  :wrong_type("age", :int)      => `the test doesn't suit "age", whose type is int`
+  :negative_limit               => "the row limit can't be negative"
+  :too_complex(:max_nodes, 100) => "the request is too complex, since max_nodes is 100"
+  :cannot_page                  => "can't page through these records"
+  :paging_needs_limit           => "paging needs a row limit of at least 1"
+  :wrong_position               => "the position doesn't suit the sort"
+}
 
 test "a name can't end its quotes or its line, and the refusal still holds it" {
   request = filtering("a\"\r\nb")

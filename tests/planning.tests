@@ -1,4 +1,4 @@
-// Tests the package as its users see it.
+// Which stage filters, sorts and limits, and whether the two together give the right records.
 
 import pushdown { Column, Field, Filter, Limits, Order, Plan, Request, Schema, SortKey, Source }
 import random
