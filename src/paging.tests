@@ -35,7 +35,7 @@ test "only the first of paging's faults is reported" {
   expect try_paging(["price"], 1, [none, :int(1)]).keys.map(key => key.field) == ["price", "id"]
 }
 
-test "an entry may only be null if its field may be missing" {
+test "a position's entry may only be null if its field may be missing" {
   expect try_paging(["stock"], 1, [:int(0), :int(1)]) succeeds
   expect try_paging(["stock"], 1, [none, :int(1)]) fails :wrong_position
   expect try_paging(["stock"], 1, [:int(0), none]) fails :wrong_position

@@ -57,7 +57,7 @@ test "rewrites are chained, and the shortest chain wins" {
     == both("x", :at_least(:bool(true)), :at_most(:bool(true)))
 }
 
-test "some rewrites need an `or`" {
+test "a `one_of` with several values only becomes equalities if the source has `or`" {
   expect translated(:one_of([a, b]), [:equal], has_or: true) == either("x", :equal(a), :equal(b))
   expect translated(:one_of([a, b]), [:equal]) is none
   expect translated(:one_of([a]), [:equal]) == on("x", :equal(a))

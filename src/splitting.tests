@@ -43,7 +43,7 @@ test "the branches of an `or` are loosened, and all of it is tested again" {
     == Split { pushed: :any_of([x_is_1, y_is_2]), remainder: either }
 }
 
-test "the two parts select what the model says of the whole" (seed: u64) {
+test "a split's two parts select what the model says of the whole filter" (seed: u64) {
   var rng = random.new(seed)
   filter = samples.random_filter(edit rng)
   Split { pushed, remainder } = split(filter.to_predicate(), samples.random_source(edit rng))

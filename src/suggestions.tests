@@ -34,7 +34,7 @@ test among {
   "abc", []                           => none
 }
 
-test "a field has to be both allowed and in the schema" {
+test "a suggested field has to be both allowed and in the schema" {
   schema = schema_of(["abc", "abz"])
   expect suggest("ABC", schema, Set.of(["Abc", "abz"])) == "abz"
   expect suggest("ABC", schema, Set.of(["Abc"])) is none
@@ -60,7 +60,7 @@ fn random_name(edit rng: random.Rng) -> Text {
   List.filled_by(rng.below(7), _ => samples.pick(edit rng, letters)).join("")
 }
 
-test "the field that's chosen is the model's" (seed: u64) {
+test "the field that's suggested is the model's" (seed: u64) {
   var rng = random.new(seed)
   fields = List.filled_by(rng.below(40), _ => random_name(edit rng))
   allowed = fields.filter(_ => rng.below(4) > 0)

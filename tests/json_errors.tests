@@ -82,7 +82,7 @@ test "a mistake deep in a filter gets a short message, and the error still holds
   expect error.logged_path().starts_with("...") and error.path.ends_with(error.logged_path()[3..])
 }
 
-test "a message that's short enough keeps its whole path" {
+test "a JSON error that's short enough prints its whole path" {
   error = error_from(with_filter(`{"negation": `.repeat(40) + "null" + "}".repeat(40)))
   expect "{error}" == `"filter` + ".negation".repeat(40) + `": ` + "{error.reason}"
 }
@@ -113,7 +113,7 @@ fn expect_short_line(error: json.Error) {
 
 const odd_text = "?\"\r\n\u{1b}\u{7f}\u{85}\u{2028}\u{202e}\u{2066}".repeat(40)
 
-test "a mistake at any depth prints as one short line that says what's wrong" {
+test "a JSON error at any depth of a filter is one short line that says what's wrong" {
   (opening, closing) = each((`{"negation": `, "}"), (`{"any_of":` + "\n[", "]}"))
   filter = each(faulty_filters(odd_text))
   for depth in 0..=260 {
@@ -122,7 +122,7 @@ test "a mistake at any depth prints as one short line that says what's wrong" {
   }
 }
 
-test "a mistake outside the filter prints as one short line too" {
+test "a JSON error outside the filter is one short line" {
   word = json.quote(odd_text)
   body = each(
     `{` + word + `: 1}`,
@@ -134,7 +134,7 @@ test "a mistake outside the filter prints as one short line too" {
   expect_short_line(error_from(body))
 }
 
-test "a known name that's padded prints as one short line" {
+test "a JSON error is one short line even if a known name is padded" {
   body =
     each(`{"limit` + "_".repeat(1000) + `":1}`, `{"sort":[{"field` + "-".repeat(1000) + `":"id"}]}`)
 
@@ -142,7 +142,7 @@ test "a known name that's padded prints as one short line" {
   expect "{error_from(body)}".contains("isn't allowed here")
 }
 
-test "so does a path whose names are written as escapes" {
+test "a JSON error is one short line even if its path's names are written as escapes" {
   negation = `{"\u006e\u0065\u0067\u0061\u0074\u0069\u006f\u006e":`
   error = error_from(with_filter(negation.repeat(5) + `{"field":["i","x"]}` + "}".repeat(5)))
   expect_short_line(error)

@@ -40,7 +40,7 @@ expect message(filtering(""), schema, access) == `can't filter by ""`
 expect message(filtering("x".repeat(64)), schema, access)
   == `can't filter by "` + "x".repeat(64) + `"`
 
-test "a longer name is cut after 64 characters, and the refusal still holds it" {
+test "a name of more than 64 characters is cut, and the refusal still holds it" {
   name = "x".repeat(each(65, 5_000_000))
   printed = message(filtering(name), schema, access)
   expect printed.size == 85
@@ -176,7 +176,7 @@ test "with plain names, the log reads as the client's message does" (refusal: Re
   }
 }
 
-test "any other name is escaped once, and says if it was cut" (runs: List<(Char, u8)>) {
+test "a logged name is escaped once, and says if it was cut" (runs: List<(Char, u8)>) {
   name = Text.from_chars(runs.flat_map(((char, count)) => List.filled(count, char)))
   line = in_log(:cannot_sort(name, none))
   start = name.first_bytes(64)
@@ -193,7 +193,7 @@ test "a suggestion is logged unless it would take the line past 500 bytes" {
   expect in_log(:cannot_filter(name, name + "a")) == "can't filter by {shown}"
 }
 
-test "a mismatch is logged as it prints" {
+test "a SchemaMismatch is logged as it prints" {
   mismatch = SchemaMismatch { field: "id" }
   expect logged("{mismatch}") == `a record's value for "id" isn't what the schema says`
 }

@@ -235,7 +235,7 @@ test "a selected record that can't have a position is reported, wherever it's so
   expect plan(Request { ..by_price, after: none }, unable).page(items + [stray]) succeeds
 }
 
-test "so is a unique field that wasn't fetched" {
+test "a page fails if its unique field wasn't fetched" {
   expect plan(by_price, able).page([Record.of_pairs([("price", :int(5))])]) fails mismatch
     and "{mismatch}" == `a record's value for "id" isn't what the schema says`
 }
@@ -256,7 +256,7 @@ test "a page fails if it would lose a record that shares a unique value" {
   expect page_sharing_id(1, at([1]), source) fails SchemaMismatch { field: "id" }
 }
 
-test "a shared value that loses no record doesn't fail" {
+test "a shared unique value that loses no record doesn't fail a page" {
   expect pages_of(Request { limit: 3, after: [] }, sharing_id) == ["1 2 2 [2]", "3"]
   expect shown(page_sharing_id(2, none, each(able, unable))) == "1 2"
 }
@@ -267,14 +267,14 @@ test "two records that share a unique value only fail if they tie on every key" 
   expect serve(divided, [item(2, price), item(2, price)]) fails SchemaMismatch { field: "id" }
 }
 
-test "two that differ by another key each get a page" {
+test "two records that share a unique value but differ by another key each get a page" {
   request = Request { ..by_price, limit: 1 }
   source = each(able, unable)
   pages = follow(request, [item(2, 7), item(2, 5)], asked => plan(asked, source))
   expect pages.map(page => page.records) == [[item(2, 5)], [item(2, 7)]]
 }
 
-test "a tie names the full sort's first unique field" {
+test "a page that ends in a tie names the full sort's first unique field" {
   fields = Schema.of_pairs([("id", unique), ("sku", unique), ("price", Field { kind: :float })])
   sort = ["price", "sku", "id"].map(field => SortKey { field })
   divided =

@@ -60,7 +60,7 @@ test "a unique field is required, without being marked as that" {
   expect divided.source.sort == [SortKey { field: "id", order: :ascending_missing_first }]
 }
 
-test "nor does it matter if the filter rules out missing values" {
+test "if the filter rules out missing values, it doesn't matter where the source puts them" {
   newest = SortKey { field: "added", order: :descending_missing_last }
   recent = Filter.field("added", :greater(:time(Moment.epoch())))
   expect plan(Request { filter: recent, sort: [newest] }).source.sort
@@ -69,7 +69,7 @@ test "nor does it matter if the filter rules out missing values" {
     .is_empty()
 }
 
-test "each order can stand in for its twin, but never for the other direction" {
+test "for a required field, a source's order will do exactly when its direction is right" {
   (wanted, listed) = (each(Order.all), each(Order.all))
   source = Source { columns: Map.of_pairs([("id", Column { orders: [listed] })]) }
   sort = plan(Request { sort: [SortKey { field: "id", order: wanted }] }, source).source.sort

@@ -22,7 +22,7 @@ test "a misspelled name is refused, with the field that was meant" {
   expect message(sorting("Price"), schema) == `can't sort by "Price"; did you mean "price"?`
 }
 
-test "with nothing near, there's no suggestion" {
+test "a name with no field near it gets no suggestion" {
   expect message(filtering("ttiel"), schema) == `can't filter by "ttiel"`
   expect refusal_of(filtering("ttiel"), schema) == :cannot_filter("ttiel", none)
 }
