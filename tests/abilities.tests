@@ -5,7 +5,7 @@ import pushdown {
   Stage, Value,
 }
 import random
-import ./helpers { able_for, full_access }
+import ./helpers { able_for, filtering, full_access }
 import ./model
 import ./samples { access, schema }
 
@@ -98,6 +98,16 @@ test "a source with just one operator gets that test as it was written" {
   divided = pushdown.plan(Request { filter }, schema, access, source)
   expect divided.source.filter == :condition(Condition { field: "name", test })
   expect divided.local == Stage {}
+}
+
+test "a source with only `not_equal` gets a condition for each of a list's 1,000 values" {
+  source = Source { columns: Map.of_pairs([("id", Column { operators: [:not_equal] })]) }
+  excluded = List.filled_by(1000, n => Value.int(n))
+  divided =
+    pushdown.plan(filtering("id", :not_one_of(excluded)), samples.paged_schema, access, source)
+  conditions = excluded.map(value => Condition { field: "id", test: :not_equal(value) })
+  expect divided.source.filter == :all_of(conditions.map(each => Predicate.condition(each)))
+  expect divided.local.filter is :everything
 }
 
 // The values that a bound may be written with, and some more on each side of them.

@@ -3,11 +3,11 @@
 
 import bytes { Bytes }
 import codec
-import json
-import pushdown { Order, Position, Record, Request, SortKey, Test, Value }
+import json { Json }
+import pushdown { Field, Order, Position, Record, Request, Schema, SortKey, Test, Value }
 import random
 import ./browser { through_doubles }
-import ./helpers { unable, with_filter, with_test }
+import ./helpers { ids, message, unable, with_filter, with_test }
 import ./samples { access, schema }
 
 test "a request is read from JSON" {
@@ -97,6 +97,24 @@ test "an int that was saved in the binary format as a number is read, whatever i
     == Bookmark { p: [:int(5), :int(1800000000000000200), :text("a")] }
 }
 
+// The ids of the records that a filter of one test selects.
+fn selected(field: Str, test: Str, records: List<Record>) -> List<Int> {
+  request = Request.from_json(with_filter(`{"field": ["` + field + `", ` + test + "]}"))
+  divided = pushdown.plan(request, samples.paged_schema, access, unable)
+  ids(divided.local.run(divided.source.run(records)))
+}
+
+test "a big_int may have a plus sign or leading zeros" {
+  records = [6, 7, 8].map(id => Record.of_pairs([("id", :int(id))]))
+  expect selected("id", `{"equal": {"big_int": "` + each("+7", "007") + `"}}`, records) == [7]
+}
+
+test "a big_int is an int, so it doesn't suit a text field" {
+  body = with_filter(`{"field": ["title", {"equal": {"big_int": "7"}}]}`)
+  expect message(Request.from_json(body), Schema.of_pairs([("title", Field { kind: :text })]))
+    == `the test doesn't suit "title", whose type is text`
+}
+
 fn time_value(time: Str) -> Text { `{"time": "` + time + `"}` }
 
 test "a time's digits after the microsecond are dropped" {
@@ -117,6 +135,14 @@ test "a time that's half a microsecond after a record's is equal to it" {
 
   divided = pushdown.plan(Request.from_json(body), schema, access, unable)
   expect divided.local.run(divided.source.run([record])).size == count
+}
+
+test "a leap second is read as the second after it" {
+  records = [(1, "2016-12-31T23:59:59Z"), (2, "2017-01-01T00:00:00Z")].map(((id, added)) => {
+    Record.of_pairs([("id", :int(id)), ("added", read_value(time_value(added)))])
+  })
+
+  expect selected("added", `{"equal": ` + time_value("2016-12-31T23:59:60Z") + "}", records) == [2]
 }
 
 fn read_order(name: Str) -> Order {
@@ -143,4 +169,14 @@ test "a request that's written as JSON reads back the same" (seed: u64) {
   var rng = random.new(seed)
   request = samples.random_request(edit rng)
   expect Request.from_json(json.encode_deep(request)) == request
+}
+
+data SavedSearch is Json { request: Request }
+
+test "the lenient `json.decode` skips a misspelled `filter`, which the strict readers refuse" {
+  misspelled = `{"fitler":{"any_of":[]}}`
+  saved = `{"request":` + misspelled + "}"
+  expect json.decode<SavedSearch>(saved).request == Request.from_json(`{}`)
+  expect json.decode_strict<SavedSearch>(saved) fails json.Error { .. }
+  expect Request.from_json(misspelled) fails json.Error { .. }
 }

@@ -59,6 +59,10 @@ test "a big_int's text has to be an int" {
     == `"after[0]": must be a whole number that fits in 64 bits`
 }
 
+test "a row limit can't be written as a big_int" {
+  expect "{error_from(`{"limit":{"big_int":"7"}}`)}" == `"limit": must be a whole number`
+}
+
 test "JSON may be as deep as the largest max_depth, and no deeper" {
   (opening, closing) = each((`{"negation": `, "}"), (`{"any_of": [`, "]}"))
   test = `{"field": ["count", {"one_of": [{"int": 1}]}]}`
@@ -135,11 +139,13 @@ test "a JSON error outside the filter is one short line" {
 }
 
 test "a JSON error is one short line even if a known name is padded" {
-  body =
-    each(`{"limit` + "_".repeat(1000) + `":1}`, `{"sort":[{"field` + "-".repeat(1000) + `":"id"}]}`)
+  (body, path) = each(
+    (`{"limit` + "_".repeat(1000) + `":1}`, ""),
+    (`{"sort":[{"field` + "-".repeat(1000) + `":"id"}]}`, `"sort[0]": `),
+  )
 
   expect_short_line(error_from(body))
-  expect "{error_from(body)}".contains("isn't allowed here")
+  expect "{error_from(body)}" == path + "has a long name that isn't allowed here"
 }
 
 test "a JSON error is one short line even if its path's names are written as escapes" {

@@ -185,6 +185,12 @@ test "a logged name is escaped once, and says if it was cut" (runs: List<(Char, 
   expect line == "can't sort by {quoted}"
 }
 
+test "the log cuts a name by its bytes, where the client's message goes by its characters" {
+  refusal = refusal_of(sorting("я".repeat(33)), schema, access)
+  expect "{refusal}" == `can't sort by "` + "я".repeat(33) + `"`
+  expect in_log(refusal) == `can't sort by "` + "я".repeat(32) + `..."`
+}
+
 test "a suggestion is logged unless it would take the line past 500 bytes" {
   name = "\n".repeat(58)
   shown = `"` + `\x0a`.repeat(58) + `"`

@@ -164,6 +164,34 @@ test "a position has to suit the full sort" {
     == "the position doesn't suit the sort"
 }
 
+const three_items: List<Record> = [item(1, 5), item(2, 7), item(3, 9)]
+
+// It can sort by a key that's repeated, and by the added one.
+const able_for_three_keys = able_for(schema, max_sort_keys: 3)
+
+test "a key that's repeated has two entries in a position" {
+  source = each(able_for_three_keys, unable)
+  twice = Request { sort: by_price.sort + by_price.sort, limit: 2, after: [] }
+  page = serve(plan(twice, source), three_items)
+  expect ids(page.records) == [1, 2]
+  expect page.next is some(next) and json.encode(next) == `[{"int":7},{"int":7},{"int":2}]`
+  expect message(Request { ..twice, after: at([7, 2]) }, schema, access, source)
+    == "the position doesn't suit the sort"
+}
+
+test "a position is accepted with any sort that it suits" {
+  sort = [SortKey { field: "price", order: :descending_missing_last }]
+  divided = plan(Request { sort, limit: 2, after: at([7, 2]) }, each(able, unable))
+  expect shown(serve(divided, three_items)) == "1"
+}
+
+test "an empty `one_of` gets an empty last page, and asks the source for nothing" {
+  request = Request { filter: :field("price", :one_of([])), limit: 2, after: [] }
+  divided = plan(request, each(able, unable))
+  expect divided.source.filter is :nothing
+  expect serve(divided, three_items) == Page { records: [], next: none }
+}
+
 test "the row limit is checked before the position" {
   (limit, expected) = each(
     (some(0), "paging needs a row limit of at least 1"),
