@@ -2,6 +2,7 @@
 
 import ./full_sort { full_sort, has_full_sort, is_full_sort }
 import ./positions { Position, is_entry_for, is_position_of, suits_sort }
+import ./quoting { in_log_quotes }
 import ./refusals { Refusal }
 import ./requests { Request }
 import ./schemas { Access, Field, Schema }
@@ -98,8 +99,7 @@ pub data SchemaMismatch { field: Text }
 
 pub SchemaMismatch is Shown {
   fn text(self) -> LogLine {
-    quoted: LogLine = "{@field}"
-    "a record's value for {quoted} isn't what the schema says"
+    "a record's value for {in_log_quotes(@field)} isn't what the schema says"
   }
 }
 
