@@ -5,6 +5,7 @@ import ./pushdown {
   Access, Limits, Page, Paging, Plan, Position, Record, Refusal, Request, Schema, Source, Value,
   plan,
 }
+import ./src/checking { filter_fault, is_permitted, sort_fault }
 import ./src/filters { Filter, selects, verdict }
 import ./src/full_sort { can_break_ties, has_unique_key, is_full_sort, is_unique }
 import ./src/paging {
@@ -13,7 +14,6 @@ import ./src/paging {
 import ./src/planning { carries_out, carries_out_paged, is_still_due }
 import ./src/positions { has_sort_values, is_position_of, lies_after, suits_sort }
 import ./src/predicates { Predicate, holds, mentions }
-import ./src/requests { filter_fault, is_permitted, sort_fault }
 import ./src/schemas { filterable_kind, has_required_fields, is_sortable }
 import ./src/sorting { SortKey, is_in_order, keys_give_an_order, precedes }
 import ./src/stages { Stage, first_rows, is_arranged }

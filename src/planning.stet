@@ -1,5 +1,6 @@
 // Decides which side filters, sorts and limits.
 
+import ./checking { check_request, first_fault, has_sound_suggestion, is_acceptable }
 import ./complexity { Limits, check_complexity, is_within, names_passed_limit }
 import ./conditions { Condition }
 import ./filters { selects }
@@ -11,7 +12,7 @@ import ./paging {
 import ./positions { after, has_sort_values, lies_after }
 import ./predicates { Predicate, conjunction, holds }
 import ./refusals { Refusal }
-import ./requests { Request, check_request, first_fault, has_sound_suggestion, is_acceptable }
+import ./requests { Request }
 import ./schemas { Access, Schema, has_required_fields }
 import ./sorting { SortKey, precedes }
 import ./source_order { sort_alike, source_keys }
