@@ -189,7 +189,7 @@ proof fn unique_values_never_tie(
   claim not ends_in_tie(due, paging)
 
   spec selected = stored.filter(record => is_still_due(record, request, paging.keys))
-  permutation_all_pairs(due, selected, (a, b) => differ(a, b, schema))
+  permutation_all_pairs(due, selected, (a, b) => share_no_unique_value(a, b, schema))
 }
 
 // No record is skipped or repeated. Of those that were due, just the ones that weren't on the page
@@ -242,11 +242,11 @@ pub proof fn next_position_skips_and_repeats_nothing(
 
 spec fn has_unique_values(records: [Record], schema: Schema) -> Bool {
   every i in 0..records.size {
-    every j in 0..i { differ(records[i], records[j], schema) }
+    every j in 0..i { share_no_unique_value(records[i], records[j], schema) }
   }
 }
 
-spec fn differ(a: Record, b: Record, schema: Schema) -> Bool {
+spec fn share_no_unique_value(a: Record, b: Record, schema: Schema) -> Bool {
   every name: Text {
     if is_unique(name, schema) { a.get(name) != b.get(name) }
   }

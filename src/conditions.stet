@@ -91,13 +91,13 @@ pub fn Test.passes(self, value: Value) -> Bool {
 
   match self {
     :equal(other) => value == other
-    :not_equal(other) => differ(value, other)
+    :not_equal(other) => are_comparable_but_unequal(value, other)
     :less(other) => value.is_less(other)
     :at_most(other) => value.is_less(other) or value == other
     :greater(other) => other.is_less(value)
     :at_least(other) => other.is_less(value) or value == other
     :one_of(list) => list.has(value)
-    :not_one_of(list) => list.all(other => differ(value, other))
+    :not_one_of(list) => list.all(other => are_comparable_but_unequal(value, other))
     :starts_with(part) => value is :text(text) and text.starts_with(part)
     :not_starts_with(part) => value is :text(text) and not text.starts_with(part)
     :contains(part) => value is :text(text) and text.contains(part)
@@ -107,7 +107,7 @@ pub fn Test.passes(self, value: Value) -> Bool {
   }
 }
 
-fn differ(a: Value, b: Value) -> Bool { a.kind() == b.kind() and a != b }
+fn are_comparable_but_unequal(a: Value, b: Value) -> Bool { a.kind() == b.kind() and a != b }
 
 // Returns the test that's true where this one is false. Where this one is unknown, so is that.
 pub fn Test.opposite(self) -> Test {

@@ -1,4 +1,5 @@
-// The sort of a paged request. No two records tie in it, so a position falls between two of them.
+// The sort of a paged request. It has a unique key, so two records only tie in it if they share a
+// value that should be unique. A page that would end between two such records fails.
 
 import ./schemas { Access, Schema }
 import ./sorting { Order, SortKey }

@@ -1,7 +1,7 @@
 // A place in a sort, and the filter for the records that come after it.
 
 import ./conditions { Condition, Test, answer }
-import ./predicates { Predicate, conjunction, disjunction, holds }
+import ./predicates { Predicate, conjunction, disjunction, holds, on }
 import ./rewriting { translate }
 import ./schemas { Field, Schema, has_required_fields }
 import ./sorting { SortKey }
@@ -112,8 +112,8 @@ fn edge_at(entry: Value?, key: SortKey, may_be_missing: Bool, source: Source) ->
     }
   }
 
-  missing: Predicate = if may_be_missing { on(key, :is_missing) } else { :nothing }
-  present: Predicate = if may_be_missing { on(key, :is_present) } else { :everything }
+  missing: Predicate = if may_be_missing { on(key.field, :is_missing) } else { :nothing }
+  present: Predicate = if may_be_missing { on(key.field, :is_present) } else { :everything }
   value = entry
     else return if key.order.puts_missing_first {
       Edge { reached: :everything, passed: present }
@@ -125,8 +125,8 @@ fn edge_at(entry: Value?, key: SortKey, may_be_missing: Bool, source: Source) ->
   passed: Test = if key.order.is_descending { :less(value) } else { :greater(value) }
   last: Predicate = if key.order.puts_missing_first { :nothing } else { missing }
   Edge {
-    reached: disjunction([on(key, spelled_for(source, key, reached)), last]),
-    passed: disjunction([on(key, spelled_for(source, key, passed)), last]),
+    reached: disjunction([on(key.field, spelled_for(source, key, reached)), last]),
+    passed: disjunction([on(key.field, spelled_for(source, key, passed)), last]),
   }
 }
 
@@ -157,8 +157,4 @@ fn spelled_for(source: Source, key: SortKey, test: Test) -> Test {
       and other.passes(yes) == test.passes(yes)
       and translate(Condition { field: key.field, test: other }, source) is not none
   }) else test
-}
-
-fn on(key: SortKey, take test: Test) -> Predicate {
-  :condition(Condition { field: key.field, test })
 }

@@ -3,7 +3,7 @@
 // With no `not` above it, an unknown condition can be treated as false. So a predicate selects the
 // same records in SQL as in a store whose logic has just two values.
 
-import ./conditions { Condition, answer }
+import ./conditions { Condition, Test, answer }
 import ./sources { Source, can_filter }
 import ./support { is_demanded, passes_supported_parts }
 import ./values { Record }
@@ -49,6 +49,9 @@ pub fn Predicate.matches(self, record: Record) -> Bool {
     :any_of(parts) => parts.any(part => part.matches(record))
   }
 }
+
+// The predicate for one test on one field.
+pub fn on(field: Str, take test: Test) -> Predicate { :condition(Condition { field, test }) }
 
 // Joins predicates with "and", leaving out constants and needless groups.
 pub fn conjunction(parts: [Predicate]) -> Predicate {

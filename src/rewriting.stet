@@ -1,7 +1,7 @@
 // Says exactly what a condition says, in the operators that a source has.
 
 import ./conditions { Condition, Test, answer }
-import ./predicates { Predicate, conjunction, disjunction, holds }
+import ./predicates { Predicate, conjunction, disjunction, holds, on }
 import ./prefixes { range_end }
 import ./sources { Source, can_filter, can_test }
 import ./values { Record, Value }
@@ -116,7 +116,9 @@ fn synonyms(test: Test) -> List<Test> {
 
 // The same test as a group of others.
 fn expansion(field: Str, test: Test) -> Predicate? {
-  claim if result is some(expanded) { are_equivalent(expanded, on(field, test)) }
+  claim if result is some(expanded) {
+    are_equivalent(expanded, :condition(Condition { field, test }))
+  }
 
   match test {
     :equal(value) => both(field, :at_least(value), :at_most(value))
@@ -143,5 +145,3 @@ fn both(field: Str, take a: Test, take b: Test) -> Predicate {
 fn either(field: Str, take a: Test, take b: Test) -> Predicate {
   :any_of([on(field, a), on(field, b)])
 }
-
-fn on(field: Str, take test: Test) -> Predicate { :condition(Condition { field, test }) }

@@ -33,7 +33,7 @@ pub fn source_keys(
   claim if can_sort(source, keys) { result is not none }
 
   if keys.size > source.max_sort_keys { return none }
-  found = keys.map(key => stand_in(key, filter, schema, source))
+  found = keys.map(key => equivalent_key(key, filter, schema, source))
   if not found.all(key => source.supports_key(key)) { return none }
   prove sort_alike(found, keys, filter, schema) by {
     same_keys_same_order(found, keys, filter, schema)
@@ -43,7 +43,7 @@ pub fn source_keys(
 }
 
 // If a value can't be missing, it doesn't matter where the source would put one that was.
-fn stand_in(key: SortKey, filter: Predicate, schema: Schema, source: Source) -> SortKey {
+fn equivalent_key(key: SortKey, filter: Predicate, schema: Schema, source: Source) -> SortKey {
   claim key_alike(result, key, filter, schema)
   claim if can_sort_by(source, key) { result == key }
 

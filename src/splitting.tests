@@ -3,10 +3,9 @@ import ../tests/model
 import ../tests/samples
 import ./conditions { Operator, Test }
 import ./filters { Filter }
+import ./predicates { on }
 import ./sources { Column }
 import ./values { Value }
-
-fn on(field: Str, test: Test) -> Predicate { :condition(Condition { field, test }) }
 
 // A source that has these operators for the fields x and y, and none for any other.
 fn source_with(operators: List<Operator>, has_or: Bool = false) -> Source {
