@@ -1,4 +1,8 @@
 // Following the positions gives a client each selected record exactly once, in order.
+//
+// The proof has two halves. `serve_page` says what a page is, and its claim supplies just what
+// `next_position_skips_and_repeats_nothing` requires. `turn_page` joins them, so that neither can
+// change in a way that leaves a gap.
 
 import json
 import ../pushdown {
@@ -14,6 +18,47 @@ import ../src/stages { is_arranged }
 import ./services { Service, refusal_from }
 
 // ---- The promises ----
+
+// A page has the first of the records that were due, and just the rest are due after its position.
+pub fn turn_page(
+  request: Request,
+  schema: Schema,
+  access: Access,
+  divided: Plan,
+  paging: Paging,
+  stored: [Record],
+  at_source: [Record],
+) -> Page {
+  // These are the same as `serve_page` has.
+  proved require divided.paging == paging and is_paging_for(paging, request, schema, access)
+  proved require carries_out_paged(divided, request, paging.keys, schema)
+  proved require every record in stored { has_sort_values(record, paging.keys, schema) }
+  proved require is_arranged(at_source, stored, divided.source)
+
+  claim if succeeds and result.next is not none {
+    any due: [Record] {
+      is_permutation(due, stored.filter(record => is_still_due(record, request, paging.keys)))
+        and is_page_of(result, due, paging.keys, paging.limit)
+        and leaves_the_rest_due(Request { ..request, after: result.next }, due, paging)
+    }
+  }
+
+  page = serve_page(request, schema, access, divided, paging, stored, at_source)
+  following = Request { ..request, after: page.next }
+  prove every due: [Record] {
+    if is_permutation(due, stored.filter(record => is_still_due(record, request, paging.keys)))
+        and is_in_order(due, paging.keys)
+        and is_page_of(page, due, paging.keys, paging.limit)
+        and leaves_none_behind(page, due, paging)
+        and page.next is not none {
+      leaves_the_rest_due(following, due, paging)
+    }
+  } by {
+    next_position_skips_and_repeats_nothing(request, following, schema, access, paging, due, page)
+  }
+
+  page
+}
 
 // Take any source that does its stage, and breaks ties as it likes. The page has the first of the
 // records that the request has yet to get, and has the last one's position exactly when more of
@@ -103,9 +148,13 @@ pub proof fn next_position_skips_and_repeats_nothing(
   page: Page,
 ) {
   require is_paging_for(paging, request, schema, access)
+
+  // `serve_page` claims that there's such a `due` for each page that it returns.
   require every record in due { is_still_due(record, request, paging.keys) }
   require is_in_order(due, paging.keys), is_page_of(page, due, paging.keys, paging.limit)
   require leaves_none_behind(page, due, paging)
+
+  // The client sends the same request again, with the page's position.
   require page.next is not none, identical(following, Request { ..request, after: page.next })
 
   claim every i in 0..due.size {
@@ -164,6 +213,13 @@ pub proof fn position_reads_back(position: Position) {
 }
 
 // ---- The terms that they use ----
+
+// Whether, of the records that were due, the following request gets just those after the page.
+spec fn leaves_the_rest_due(following: Request, due: [Record], paging: Paging) -> Bool {
+  every i in 0..due.size {
+    is_still_due(due[i], following, paging.keys) == (i >= paging.limit)
+  }
+}
 
 // Whether each record that didn't fit on the page comes after its position.
 spec fn leaves_none_behind(page: Page, due: [Record], paging: Paging) -> Bool {
