@@ -1,12 +1,13 @@
 // A client learns nothing about a field that's forbidden to it, from its records or its refusals.
 
-import ../pushdown { Access, Limits, Record, Request, Schema, Source, plan }
+import ../pushdown { Access, Limits, Record, Refusal, Request, Schema, Source, plan }
 import ../src/checking { filter_fault, is_permitted, sort_fault }
 import ../src/filters { Filter, selects, verdict }
 import ../src/full_sort { can_break_ties, has_unique_key, is_full_sort }
 import ../src/paging { paging_fault, unfilterable_key }
 import ../src/schemas { filterable_kind, is_sortable }
 import ../src/sorting { SortKey, precedes }
+import ../src/suggestions { is_near }
 import ./services { Service, refusal_from }
 
 // ---- The promises ----
@@ -53,7 +54,34 @@ pub fn refusals_give_nothing_away(request: Request, a: Service, b: Service, limi
   refusal_from(a, request, limits) == refusal_from(b, request, limits)
 }
 
+// Only a field that the client may filter by has its type told, and only a real field that it may
+// use is suggested. This follows from `plan` reporting the first fault, but doesn't restate that.
+pub proof fn refusals_name_only_what_is_allowed(
+  request: Request,
+  schema: Schema,
+  access: Access,
+  source: Source,
+  limits: Limits,
+) {
+  claim if plan(request, schema, access, source, limits) fails refusal {
+    names_only_what_is_allowed(refusal, schema, access)
+  }
+
+  filter_fault_is_discreet(request.filter, schema, access)
+  sort_faults_are_discreet(request.sort, schema, access)
+}
+
 // ---- The terms that they use ----
+
+spec fn names_only_what_is_allowed(refusal: Refusal, schema: Schema, access: Access) -> Bool {
+  match refusal {
+    :wrong_type(field, _) => access.filterable.has(field)
+    :cannot_filter(name, some(field)) =>
+      filterable_kind(field, schema, access) is not none and is_near(name, field)
+    :cannot_sort(name, some(field)) => is_sortable(field, schema, access) and is_near(name, field)
+    else => true
+  }
+}
 
 spec fn agree_on(fields: Set<Text>, a: Record, b: Record) -> Bool {
   every field: Text {
@@ -136,4 +164,32 @@ proof fn same_paging_fault(request: Request, a: Service, b: Service) {
       }
     }
   }
+}
+
+proof fn filter_fault_is_discreet(filter: Filter, schema: Schema, access: Access) {
+  claim if filter_fault(filter, schema, access) is some(fault) {
+    names_only_what_is_allowed(fault, schema, access)
+  }
+
+  match filter {
+    :field(_, _) => {}
+    :all_of(parts) | :any_of(parts) => {
+      prove every part in parts {
+        if filter_fault(part, schema, access) is some(fault) {
+          names_only_what_is_allowed(fault, schema, access)
+        }
+      } by {
+        filter_fault_is_discreet(part, schema, access)
+      }
+    }
+    :negation(inner) => filter_fault_is_discreet(inner, schema, access)
+  }
+}
+
+proof fn sort_faults_are_discreet(keys: [SortKey], schema: Schema, access: Access) {
+  claim if sort_fault(keys, schema, access) is some(fault) {
+    names_only_what_is_allowed(fault, schema, access)
+  }
+
+  claim if unfilterable_key(keys, access) is some(fault) { fault is :cannot_filter(_, none) }
 }

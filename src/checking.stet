@@ -6,7 +6,7 @@ import ./refusals { Refusal }
 import ./requests { Request }
 import ./schemas { Access, Schema, filterable_kind, has_operands_of, is_sortable, suits }
 import ./sorting { SortKey }
-import ./suggestions { is_near, suggest }
+import ./suggestions { suggest }
 
 pub spec fn is_acceptable(
   request: Request,
@@ -69,6 +69,8 @@ pub spec fn filter_fault(filter: Filter, schema: Schema, access: Access) -> Refu
 }
 
 spec fn leftmost(faults: [Refusal?]) -> Refusal? {
+  claim result is none or any fault in faults { fault == result }
+
   if faults.size == 0 { none } else { faults[0] else leftmost(faults[1..]) }
 }
 
@@ -81,21 +83,9 @@ pub spec fn sort_fault(keys: [SortKey], schema: Schema, access: Access) -> Refus
   sort_fault(keys[1..], schema, access)
 }
 
-// Whether any suggestion is a real field that's near the client's name, and that it may use there.
-pub spec fn has_sound_suggestion(refusal: Refusal, schema: Schema, access: Access) -> Bool {
-  match refusal {
-    :cannot_filter(name, some(field)) =>
-      filterable_kind(field, schema, access) is not none and is_near(name, field)
-    :cannot_sort(name, some(field)) => is_sortable(field, schema, access) and is_near(name, field)
-    else => true
-  }
-}
-
 pub fn check_request(request: Request, schema: Schema, access: Access, limits: Limits)
     fails Refusal {
   claim succeeds == is_acceptable(request, schema, access, limits)
-  claim if fails :wrong_type(field, _) { access.filterable.has(field) }
-  claim if fails refusal { has_sound_suggestion(refusal, schema, access) }
   claim if check_complexity(request.filter, limits) fails refusal { fails refusal }
   claim if succeeds { first_fault(request, schema, access, limits) is none }
   claim if fails refusal {
@@ -127,8 +117,6 @@ pub fn check_request(request: Request, schema: Schema, access: Access, limits: L
 
 fn check_filter(filter: Filter, schema: Schema, access: Access) fails Refusal {
   claim succeeds == (is_permitted(filter, access) and is_well_typed(filter, schema))
-  claim if fails :wrong_type(field, _) { access.filterable.has(field) }
-  claim if fails refusal { has_sound_suggestion(refusal, schema, access) }
   claim if succeeds { filter_fault(filter, schema, access) is none }
   claim if fails refusal { filter_fault(filter, schema, access) == refusal }
 

@@ -1,9 +1,9 @@
 // Decides which side filters, sorts and limits.
 
-import ./checking { check_request, first_fault, has_sound_suggestion, is_acceptable }
+import ./checking { check_request, first_fault, is_acceptable }
 import ./complexity { Limits, check_complexity, is_within, names_passed_limit }
 import ./conditions { Condition }
-import ./filters { selects }
+import ./filters { Filter, selects }
 import ./implication { satisfies }
 import ./paging {
   Page, Paging, SchemaMismatch, check_paging, ends_in_tie, has_position, has_unique_field,
@@ -57,6 +57,9 @@ pub fn Plan.page(self, take fetched: List<Record>) -> Page fails SchemaMismatch 
   }
 
   paging = @paging else return Page { records: @local.run(fetched) }
+
+  // The local stage has the limit for a caller who runs it directly. Here it would hide the records
+  // after the page, which `cut_page` needs to find a next position, a tie or a wrong value.
   paging.cut_page(Stage { ..@local, limit: none }.run(fetched))
 }
 
@@ -84,14 +87,6 @@ spec fn sorts_as_asked(keys: [SortKey], request: Request, schema: Schema) -> Boo
       precedes(keys, a, b) == precedes(request.sort, a, b)
     }
   }
-}
-
-// Whether the source was given all that it can safely do.
-spec fn makes_full_use(plan: Plan, request: Request, source: Source) -> Bool {
-  (not can_sort(source, request.sort) or plan.local.sort.is_empty())
-    and if source.has_limit and plan.local.filter is :everything and plan.local.sort.is_empty() {
-      plan.source.limit == request.limit
-    }
 }
 
 // Whether a paged request has yet to get the record, on this page or a later one.
@@ -130,7 +125,89 @@ pub spec fn carries_out_paged(
     }
 }
 
-// Checks a client's request, and divides it between the source and the caller.
+// Whether a refusal is for the request's first fault. If the filter passes several limits, it may
+// name any of them.
+spec fn is_for_first_fault(
+  refusal: Refusal,
+  request: Request,
+  schema: Schema,
+  access: Access,
+  limits: Limits,
+) -> Bool {
+  if is_within(request.filter, limits) {
+    (first_fault(request, schema, access, limits) else paging_fault(request, schema, access))
+      == refusal
+  } else {
+    names_passed_limit(refusal, request.filter, limits)
+  }
+}
+
+// A position shows its fields' values, so each is fetched, and none is forbidden in either way.
+spec fn may_show_position(plan: Plan, access: Access) -> Bool {
+  if plan.paging is some(paging) {
+    every key in paging.keys {
+      plan.local.position_fields.has(key.field)
+        and access.filterable.has(key.field)
+        and access.sortable.has(key.field)
+    }
+  }
+}
+
+// Whether the source drops at least the records that fail the tests it supports, and even with no
+// "or", those that fail a test which every branch has. README.md promises that of the filter as
+// it's written. `simplified` can ask more, as when an "or" has only one branch.
+spec fn drops_what_it_can(
+  pushed: Predicate,
+  written: Filter,
+  simplified: Predicate,
+  source: Source,
+) -> Bool {
+  (every record: Record {
+    if holds(pushed, record) {
+      passes_as_written(written, true, source, record)
+        and passes_supported_parts(simplified, source, record)
+    }
+  })
+    and every condition: Condition, record: Record {
+      if is_demanded_as_written(condition, written, true)
+          and can_test(source, condition.field, condition.test)
+          and holds(pushed, record) {
+        satisfies(record, condition)
+      }
+    }
+}
+
+// Whether no filtering is left if the source supports the whole filter, as it's written or once
+// it's simplified, and there's no position to test.
+spec fn takes_whole_filter(
+  plan: Plan,
+  request: Request,
+  simplified: Predicate,
+  source: Source,
+) -> Bool {
+  if request.after is none | some([])
+      and (supports_whole(request.filter, true, source) or can_filter(source, simplified)) {
+    plan.local.filter is :everything
+  }
+}
+
+// Whether the source sorts if it can, and gets a row limit if it has them and nothing else is left.
+// `carries_out_paged` says what a paged request's limit is.
+spec fn takes_sort_and_limit(plan: Plan, request: Request, source: Source) -> Bool {
+  sort = if plan.paging is some(paging) { paging.keys } else { request.sort }
+  (not can_sort(source, sort) or plan.local.sort.is_empty())
+    and if source.has_limit and plan.local.filter is :everything and plan.local.sort.is_empty() {
+      if plan.paging is none {
+        plan.source.limit == request.limit
+      } else {
+        plan.source.limit is not none
+      }
+    }
+}
+
+// Checks a client's request, and divides it between the source and the caller. Each comment on its
+// claims starts with the heading that README.md has for that promise, under "What's proved". The
+// files in proved/ build the other promises on these.
 pub fn plan(
   request: Request,
   schema: Schema,
@@ -141,85 +218,41 @@ pub fn plan(
   claim terminates
   claim never panics except ["deep recursion"]
 
+  // Refusals: a request is accepted exactly when it has no fault, and is otherwise told its first.
   claim succeeds
     == (is_acceptable(request, schema, access, limits)
       and paging_fault(request, schema, access) is none)
-  claim if fails :wrong_type(field, _) { access.filterable.has(field) }
-  claim if fails refusal { has_sound_suggestion(refusal, schema, access) }
-  claim if check_complexity(request.filter, limits) fails refusal { fails refusal }
   claim if succeeds { first_fault(request, schema, access, limits) is none }
-  claim if fails refusal {
-    if is_within(request.filter, limits) {
-      (first_fault(request, schema, access, limits) else paging_fault(request, schema, access))
-        == refusal
-    } else {
-      names_passed_limit(refusal, request.filter, limits)
-    }
-  }
+  claim if fails refusal { is_for_first_fault(refusal, request, schema, access, limits) }
 
-  claim if succeeds { can_run(source, result.source) }
+  // Forbidden fields: which limit a refusal names depends only on the filter and the limits.
+  claim if check_complexity(request.filter, limits) fails refusal { fails refusal }
+
+  // The records that you get: the two stages do the whole request between them. Only one sorts, so
+  // that ties stay in the source's own order.
   claim if succeeds and request.after is none {
-    carries_out(result, request, schema)
-      and makes_full_use(result, request, source)
-      and result.paging is none
+    carries_out(result, request, schema) and result.paging is none
   }
 
-  claim if succeeds and request.after is not none {
-    result.paging is some(paging)
-      and is_paging_for(paging, request, schema, access)
-      and carries_out_paged(result, request, paging.keys, schema)
-      and (not can_sort(source, paging.keys) or result.local.sort.is_empty())
-      and if source.has_limit
-          and result.local.filter is :everything
-          and result.local.sort.is_empty() {
-            result.source.limit is not none
-          }
-  }
-
-  // A position shows its fields' values, so each is fetched, and none is forbidden in either way.
-  claim if succeeds and result.paging is some(paging) {
-    every key in paging.keys {
-      result.local.position_fields.has(key.field)
-        and access.filterable.has(key.field)
-        and access.sortable.has(key.field)
-    }
-  }
-
-  // The source does all of the sort or none of it, so that ties stay in the source's own order.
   claim if succeeds {
     result.source.sort.is_empty() or result.local.sort.is_empty()
   }
 
-  claim if succeeds
-      and request.after is none | some([])
-      and supports_whole(request.filter, true, source) {
-    result.local.filter is :everything
+  // Paging: the stages do the same for the full sort and the position, which the client may see.
+  claim if succeeds and request.after is not none {
+    result.paging is some(paging)
+      and is_paging_for(paging, request, schema, access)
+      and carries_out_paged(result, request, paging.keys, schema)
+      and may_show_position(result, access)
   }
 
-  claim if succeeds
-      and request.after is none | some([])
-      and can_filter(source, request.filter.to_predicate()) {
-    result.local.filter is :everything
-  }
-
+  // What the source is given: only what it can do, and all that it safely can.
   claim if succeeds {
-    every record: Record {
-      if holds(result.source.filter, record) {
-        passes_supported_parts(request.filter.to_predicate(), source, record)
-          and passes_as_written(request.filter, true, source, record)
-      }
-    }
-  }
-
-  // Even with no "or", the source drops the records that fail a test which every branch has.
-  claim if succeeds {
-    every condition: Condition, record: Record {
-      if is_demanded_as_written(condition, request.filter, true)
-          and can_test(source, condition.field, condition.test)
-          and holds(result.source.filter, record) {
-        satisfies(record, condition)
-      }
-    }
+    spec simplified = request.filter.to_predicate()
+    can_run(source, result.source)
+      and drops_what_it_can(result.source.filter, request.filter, simplified, source)
+      and takes_whole_filter(result, request, simplified, source)
+      and takes_sort_and_limit(result, request, source)
   }
 
   check_request(request, schema, access, limits)
@@ -248,6 +281,8 @@ fn divide_paged(
   rows = if paging.limit < Int.max_value() { paging.limit + 1 } else { paging.limit }
   divided = divide(due, paging.keys, rows, schema, source)
   position_fields = paging.keys.map(key => key.field)
+
+  // `local.run` has to give just the page, without that extra row. `Plan.page` lifts this limit.
   local = Stage { ..divided.local, limit: paging.limit, position_fields }
   Plan { source: divided.source, local, paging }
 }
