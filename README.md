@@ -1,9 +1,15 @@
 # pushdown
-Checks a client's filter and sort request, and divides it into work for your storage and work to do afterward. You give it the fields' types, what this client may use, and what the source can do. It refuses the request, or returns a plan with two stages. It does no input or output.
+This package is for a service that lets its clients filter, sort and page through records, when its storage can only do some of that work. It checks a client's request, and either refuses it or returns a plan with two stages. Your storage, which is called the *source*, runs the first stage, and the package runs the second on the records that come back. It does no input or output itself.
 
-Add it to a Stet project with `stet add PATH_TO_THIS_FOLDER local/pushdown`.
+It's proved that the two stages together give exactly the records that the client asked for, that the source gets no row limit while work remains, and that nobody can filter or sort by a forbidden field. Reading JSON and the wording of messages are only tested. [What's proved](#whats-proved) and [What's only tested](#whats-only-tested) have the details, and [Known limits](#known-limits) says what the package doesn't do.
+
+## A first program
+In your Stet project, run `stet add PATH_TO_THIS_FOLDER local/pushdown`. Then save this as src/main.stet, and run `stet run`. To try it in this folder instead, run `stet run example/main.stet`.
+
+The `Schema` gives the fields' types, the `Access` says which of them this client may use, and the `Source` says what the store can do. `search` does the main job.
 
 ```stet
+import json
 import local/pushdown { Access, Column, Field, Record, Request, Schema, Source, Stage }
 
 const schema = Schema.of_pairs([
@@ -13,12 +19,13 @@ const schema = Schema.of_pairs([
   ("cost", Field { kind: :int }),
 ])
 
-// A field that isn't listed is forbidden.
+// A field that isn't listed is forbidden, so a customer can't filter or sort by `cost`.
 const customer = Access {
   filterable: Set.of(["id", "title", "price"]),
   sortable: Set.of(["id", "price"]),
 }
 
+// The store can compare and sort prices, but can't look inside titles.
 const store = Source {
   columns: Map.of_pairs([
     ("price", Column { operators: [:at_least, :at_most], orders: [:ascending_missing_last] }),
@@ -26,46 +33,93 @@ const store = Source {
   has_limit: true,
 }
 
-// `fetch` turns a stage into a query for your store, and returns the records.
-fn search(body: [u8], fetch: fn(Stage) -> List<Record>) -> List<Record> {
+fn book(id: Int, title: Str, price: Int) -> Record {
+  Record.of_pairs([
+    ("id", :int(id)),
+    ("title", :text(title)),
+    ("price", :int(price)),
+    ("cost", :int(3)),
+  ])
+}
+
+// A real service would turn the stage into a query for its store. This one returns whole records.
+fn fetch(stage: Stage) -> List<Record> {
+  Console.print("the store is asked for: {stage.filter}")
+  stage.run([
+    book(1, "The Sea Wolf", 12),
+    book(2, "Emma", 6),
+    book(3, "Toilers of the Sea", 9),
+    book(4, "The Sea-Hawk", 25),
+  ])
+}
+
+// The package leaves every field in a record, so we keep only those that a customer may see.
+fn for_customer(records: List<Record>) -> List<Record> {
+  var shown = copy records
+  for edit record in shown { record.retain((name, _) => name is "id" | "title" | "price") }
+  shown
+}
+
+fn search(body: [u8]) -> List<Record> {
   plan = pushdown.plan(Request.from_json(body), schema, customer, store)
-  plan.local.run(fetch(plan.source))
+  for_customer(plan.local.run(fetch(plan.source)))
+}
+
+fn main() {
+  cheap = `{"field": ["price", {"less": {"int": 20}}]}`
+  about_the_sea = `{"field": ["title", {"contains": "Sea"}]}`
+  filter = `{"all_of": [` + cheap + ", " + about_the_sea + "]}"
+  for record in search(`{"filter": ` + filter + `, "sort": [{"field": "price"}], "limit": 2}`) {
+    Console.print(json.encode(record))
+  }
+
+  _ = search(`{"sort": [{"field": "cost"}]}`) catch error { Console.print("refused: {error}") }
 }
 ```
-A client can now send this, or you can build the same `Request` from a syntax of your own:
+It prints this:
+```text
+the store is asked for: price at_most(int(19))
+{"id":{"int":3},"title":{"text":"Toilers of the Sea"},"price":{"int":9}}
+{"id":{"int":1},"title":{"text":"The Sea Wolf"},"price":{"int":12}}
+refused: can't sort by "cost"
+```
+The store has no `less`, so it's asked for `price <= 19`, sorted by price. It gets no row limit, since the title still has to be tested. The local stage tests the title and keeps the first two books.
+
+The later examples add to this program. demo/main.stet is a longer one, which prints both stages of each plan and pages through its books.
+
+## Requests
+`Request.from_json` reads a request, and you can also build a `Request` from a syntax of your own. Each of its `filter`, `sort`, `limit` and `after` may be left out. This is the first program's request:
 ```json
 {"filter": {"all_of": [{"field": ["price", {"less": {"int": 20}}]},
                        {"field": ["title", {"contains": "Sea"}]}]},
  "sort": [{"field": "price", "order": "ascending_missing_last"}],
  "limit": 2}
 ```
-The store is asked for `price <= 19`, sorted by price, with no limit. The local stage tests the title and keeps the first two. demo/main.stet is a whole program, which `stet run demo/main.stet` runs.
-
-## Requests
 - A **filter** is a `field` with a test, or an `all_of`, `any_of` or `negation` of other filters.
 - The **tests** are `equal`, `less`, `at_most`, `greater`, `at_least`, `one_of`, `starts_with`, `contains`, `not_equal`, `not_one_of`, `not_starts_with`, `not_contains`, `is_missing` and `is_present`.
 - A **value** is a `bool`, `int`, finite `float`, `text` or `time`, and has to be of its field's kind, so an int won't do for a float field. Texts compare by their bytes. A time is a whole number of microseconds. Further digits in JSON are dropped, and are never rounded up or refused.
 - **A large int is written as text,** as in `{"big_int": "1800000000000000200"}`, since a browser would round it as a number. That's how the package writes every int value beyond ±9007199254740991, in a position, a filter or a record. It's still an `int`, and both forms are accepted wherever an int value is, whatever its size. The text is decimal digits with an optional sign, and has to fit in 64 bits. A request's `limit` isn't a value, so it's always a plain number.
 - **Missing values** work as in SQL. Neither `price < 5` nor its negation selects a record with no price. Each sort key says whether such records go first or last.
-- **Complexity** is limited by `plan`'s last argument. `Limits {}` allows 16 levels, 100 nodes, 1000 values, 1000 bytes in each text, and 8 sort keys.
+- A sort key's **order** is `ascending_missing_last`, `ascending_missing_first`, `descending_missing_last` or `descending_missing_first`.
+- **Complexity** is limited by `plan`'s last argument. `Limits {}` allows 16 levels, 100 nodes, 1000 values, 1000 bytes in each text, and 8 sort keys. You can't allow more than 256 levels.
 
 ## Paging
 A request is paged if it has `after`, a position. `[]` asks for the first page. `plan.page` takes what the source returned, and gives a `Page` with the `records` and the `next` position. There's a next position exactly when more records follow, and never for a request with no `after`.
 ```stet
-import json
 import local/pushdown { Page }
 
-// The service.
-fn serve(body: [u8], fetch: fn(Stage) -> List<Record>) -> Page {
+// This is the service's side.
+fn serve(body: [u8]) -> Page {
   plan = pushdown.plan(Request.from_json(body), schema, customer, store)
-  plan.page(fetch(plan.source))
+  page = plan.page(fetch(plan.source))
+  Page { records: for_customer(page.records), next: page.next }
 }
 
-// Its client, which sends each position back until it's given none.
-fn all_by_price(fetch: fn(Stage) -> List<Record>) -> List<Record> {
+// Its client sends each position back until it's given none.
+fn all_by_price() -> List<Record> {
   var records = List<Record>(), after = "[]"
   loop {
-    page = serve(`{"sort": [{"field": "price"}], "limit": 50, "after": ` + after + "}", fetch)
+    page = serve(`{"sort": [{"field": "price"}], "limit": 50, "after": ` + after + "}")
     records.extend(page.records)
     next = page.next else return records
     after = json.encode(next)  // Such as [{"int":10},{"int":4}], or [null,{"int":2}].
@@ -120,8 +174,8 @@ The `Refusal` itself holds the whole name, just as the client wrote it, for your
 ### Logging a refusal
 Log its `log_line()`, which is one safe line of at most 500 bytes, not counting what the log adds, such as the time:
 ```stet
-fn logged_search(body: [u8], fetch: fn(Stage) -> List<Record>) -> List<Record> {
-  search(body, fetch) catch Refusal(refusal) {
+fn logged_search(body: [u8]) -> List<Record> {
+  search(body) catch Refusal(refusal) {
     Log.line(refusal.log_line())  // can't filter by "titel"; did you mean "title"?
     fail refusal
   }
@@ -209,7 +263,7 @@ To stream records, test each with `plan.local.filter.matches(record)`, and apply
 - Nothing checks whether the time that a call takes gives away a forbidden field.
 
 ## What's proved
-`plan`, `Plan.page` and `Stage.run` always end, and never panic unless they run out of stack or memory. The rules below are about the calls that finish.
+`plan`, `Plan.page` and `Stage.run` always end, and never panic unless they run out of stack or memory. The rules below are about the calls that finish. `stet prove` checks them, from the claims of `plan` in src/planning.stet, those in proved/, and those of the functions that are named here.
 
 The proofs start from a `Request`, and not from its JSON. They assume that your `Schema`, `Access` and `Source` are true, and that your query does just what the source's stage says. So no record may lack a required field. For paging, a record's sort values have to be of their fields' kinds. They don't assume that a unique field's values differ.
 
@@ -236,6 +290,7 @@ The proofs start from a `Request`, and not from its JSON. They assume that your 
 
 **Forbidden fields**
 - A field that a client may not filter by has no effect on which records its filter selects. One that it may not sort by has no effect on how its sort compares them. That doesn't cover the source's own order for ties, or hide the field in the records that you return.
+- A client is only told a field's type if it may filter by that field.
 - Whether a request is refused, and which `Refusal` and suggestion it gets, doesn't depend on whether a forbidden field exists, on its type, or on whether it's required or unique. Nor does it depend on what the source can do.
 
 **What the source is given**
@@ -246,16 +301,17 @@ The proofs start from a `Request`, and not from its JSON. They assume that your 
 - If it has row limits and nothing else is left, it gets the limit. For a paged request it gets one more, up to the largest int.
 
 ## What's only tested
-- That the rewrites in the table, and others like them, are found, and that a source's order stands in for one that puts missing values elsewhere. Any that's used is proved to be safe, but the result isn't always the strongest filter that logic would allow.
-- That the source is only sent values of its fields' kinds, that neither stage names a forbidden field, and that an accepted request gets the same plan whether a forbidden field exists or not.
-- How much of a position the source is given, including the bound on the first key, and that it needs no test for missing values where there can't be any.
-- Whole runs from the first page to the last, with each position sent back in a request's JSON. The proofs are about one page and the next.
-- That a position survives a client that holds JSON numbers as doubles, and which ints are written as text.
-- That records which tie stay in the source's order, and that a value of the wrong kind is sorted apart from the others.
-- The defaults, reading JSON, and the wording of refusals, including where a name is cut, how each character is written, and when a suggestion is printed.
-- That `log_line()` is one safe line, and reads as the client's message does.
-- That a JSON error is one safe line that gives a reason, and is logged just as it prints.
-- That the deepest filter allowed fits on the stack, and that planning ends promptly. The slowest requests that we found within the default limits, which hold a megabyte of texts, take about half a second, and a position with 8 MB of them takes less. Looking for a suggestion for a name of 5 MB, among 1,000 fields, takes some milliseconds. test/largest.stet runs them.
+These are checked by tests, which `stet test --scripts` runs, but aren't proved.
+- The rewrites in the table, and others like them, are found. So is a source's order that will do for one that puts missing values elsewhere. Any that's used is proved to be safe, but the result isn't always the strongest filter that logic would allow.
+- The source is only sent values of its fields' kinds, and neither stage names a forbidden field. An accepted request gets the same plan whether a forbidden field exists or not.
+- The source is given as much of a position as "What each page costs" says, including the bound on the first key. It needs no test for missing values where there can't be any.
+- A whole run from the first page to the last gives each record once, with each position sent back in a request's JSON. The proofs are about one page and the next.
+- A position survives a client that holds JSON numbers as doubles, and just the large ints are written as text.
+- Records that tie stay in the source's order, and a value of the wrong kind is sorted apart from the others.
+- The defaults, the reading of JSON and the wording of refusals are as described above. That includes where a name is cut, how each character is written, and when a suggestion is printed.
+- A refusal's `log_line()` is one safe line, and reads as the client's message does.
+- A JSON error is one safe line that gives a reason, and is logged just as it prints.
+- The deepest filter allowed fits on the stack, and planning ends promptly. The slowest requests that we found within the default limits, which hold a megabyte of texts, take about half a second, and a position with 8 MB of them takes less. Looking for a suggestion for a name of 5 MB, among 1,000 fields, takes some milliseconds. test/largest.stet runs them.
 
 The tests also run random requests and sources against a plain model, in tests/model.tests.
 
