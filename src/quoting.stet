@@ -8,27 +8,30 @@ pub fn quoted(name: Str) -> Text {
   claim result.size <= 6 * max_shown_chars + `"..."`.size
 
   start = name.first_chars(max_shown_chars)
-  var shown = ""
+  var shown = "\""
   for at, char in start.char_list() {
-    invariant is_plain_line(shown) and shown.size <= 6 * at
+    invariant is_plain_line(shown) and shown.size <= 1 + 6 * at
 
-    shown.add(escaped(char))
+    add_escaped(edit shown, char)
   }
 
   if start.size < name.size { shown.add("...") }
-  "\"{shown}\""
+  shown.push('"')
+  shown
 }
 
 // `Char.is_unsafe_to_print` won't do here, since it covers more characters than we may change.
-fn escaped(char: Char) -> Text {
-  claim is_plain_line(result)
-  claim result.size <= 6
+fn add_escaped(edit shown: Text, char: Char) {
+  proved require is_plain_line(shown)
+
+  claim is_plain_line(shown)
+  claim shown.size <= old shown.size + 6
 
   match char {
-    '"' | '\\' => "\\{char}"
+    '"' | '\\' => shown.add("\\{char}")
     '\u{0}'..='\u{1f}' | '\u{7f}'..='\u{9f}' | '\u{2028}'..='\u{202e}' | '\u{2066}'..='\u{2069}' =>
-      `\u` + Int(char).hex(4)
-    else => "{char}"
+      shown.add(`\u` + Int(char).hex(4))
+    else => shown.push_char(char)
   }
 }
 

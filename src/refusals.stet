@@ -23,7 +23,8 @@ pub const max_message_bytes = 500
 
 // Some words of a message, which may have a field's name between them. The name is kept apart
 // since the client and the log each quote it in their own way. The words are a LogLine since that
-// can be read as text, while text can't be put in a LogLine without being quoted.
+// can be read as text, while text can't be put in a LogLine without being quoted. The functions
+// that make and use one are inline, so that it costs little more than writing each message out.
 type Phrase = plain(LogLine) | naming(before: LogLine, field: Str, after: LogLine)
 
 spec fn has_plain_words(phrase: Phrase) -> Bool {
@@ -34,7 +35,7 @@ spec fn has_plain_words(phrase: Phrase) -> Bool {
 }
 
 // Why the request was refused.
-fn Refusal.reason(self) -> Phrase {
+inline fn Refusal.reason(self) -> Phrase {
   claim has_plain_words(result)
 
   match self {
@@ -54,7 +55,7 @@ fn Refusal.reason(self) -> Phrase {
 }
 
 // What follows the reason, if there's a field to suggest.
-fn Refusal.question(self) -> Phrase? {
+inline fn Refusal.question(self) -> Phrase? {
   match self {
     :cannot_filter(_, some(field)) | :cannot_sort(_, some(field)) =>
       :naming("; did you mean ", field, "?")
@@ -92,7 +93,7 @@ pub fn Refusal.log_line(self) -> LogLine {
   if fit_together(reason, question) { "{reason}{question}" } else { reason }
 }
 
-fn Phrase.for_client(take self) -> Text {
+inline fn Phrase.for_client(take self) -> Text {
   proved require has_plain_words(self)
   claim is_plain_line(result)
 
@@ -102,7 +103,7 @@ fn Phrase.for_client(take self) -> Text {
   }
 }
 
-fn Phrase.for_log(take self) -> LogLine {
+inline fn Phrase.for_log(take self) -> LogLine {
   match take self {
     :plain(words) => words
     :naming(before, field, after) => "{before}{logged(field)}{after}"
