@@ -1,7 +1,7 @@
 # pushdown
 This package is for a service that lets its clients filter, sort and page through records, when its storage can only do some of that work. It checks a client's request, and either refuses it or returns a plan with two stages. Your storage, which is called the *source*, runs the first stage, and the package runs the second on the records that come back. It does no input or output itself.
 
-It's proved that the two stages together give exactly the records that the client asked for, that the source gets no row limit while work remains, and that nobody can filter or sort by a forbidden field. Reading JSON and the wording of messages are only tested. [What's proved](#whats-proved) and [What's only tested](#whats-only-tested) have the details, and [Known limits](#known-limits) says what the package doesn't do.
+It's proved that the two stages together give exactly the records that the client asked for, so long as you describe your fields and your source truly. It's also proved that the source gets no row limit while filtering or sorting remains, and that nobody can filter or sort by a forbidden field. Reading JSON and the wording of messages are only tested. [What's proved](#whats-proved) and [What's only tested](#whats-only-tested) have the details, and [Known limits](#known-limits) says what the package doesn't do.
 
 ## A first program
 In your Stet project, run `stet add PATH_TO_THIS_FOLDER local/pushdown`. Then save this as src/main.stet, and run `stet run`. To try it in this folder instead, run `stet run example/main.stet`.
